@@ -4,6 +4,7 @@
 pub module
 
 import ./alphabet { Alphabet }
+import ./layout
 import ./spelling
 import ./storage as description
 
@@ -18,13 +19,16 @@ pub fn Codec.new(take storage: Storage) -> Codec fails Unusable {
   Codec { alphabet: Alphabet.new(storage) }
 }
 
-// Returns the path of a key's file. The key may be any text or bytes.
-pub fn Codec.encode(self, key: [u8]) -> Text { spelling.spell(@alphabet, key) }
+// Returns the path of a key's file, which is relative and has "/" between its names. The key may be
+// any text or bytes.
+pub fn Codec.encode(self, key: [u8]) -> Text {
+  layout.lay_out(@alphabet, spelling.spell(@alphabet, key))
+}
 
 // Returns the key that `encode` gives this path to, or none if there's no such key.
-pub fn Codec.decode(self, path: Str) -> List<u8>? {
-  key = try spelling.read(@alphabet, path)
+pub fn Codec.decode(self, path: [u8]) -> List<u8>? {
+  key = try spelling.read(@alphabet, try layout.spelling_of(@alphabet, path))
 
   // Many spellings read as the same key. Accepting a second one would let a stray file pass for it.
-  if @encode(key) == path { key } else { none }
+  if @encode(key).bytes == path { key } else { none }
 }

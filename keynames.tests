@@ -20,10 +20,59 @@ test "a spare mark stands in for one that's forbidden" {
 
 test "a storage that can't hold every key is refused" {
   expect Codec.new(Storage { forbidden: "7" }) fails :digit_forbidden('7')
+  expect Codec.new(Storage { forbidden_last: "f" }) fails :digit_forbidden('f')
+  expect Codec.new(Storage { max_name_bytes: each(-1, 0, 2) }) fails :name_limit_too_small
   expect Codec.new(Storage { forbidden: "%=_-!@,#$&;zqjxkvwy" }) fails :too_few_characters
 }
 
 test "any bytes come back from their path" (key: List<u8>) {
   codec = Codec.new(no_colons)
   expect codec.decode(codec.encode(key)) == key
+}
+
+test "a long key is spread over folders" {
+  codec = Codec.new(Storage { max_name_bytes: 5 })
+  expect codec.encode("abcde") == "abcde"
+  expect codec.encode("abcdef") == "abcd+/ef"
+  expect codec.encode("abcdefghijklmn") == "abcd+/efgh+/ijkl+/mn"
+  expect codec.encode("abcd+") == "abcd+/%2b"
+}
+
+test "a path that's cut in the wrong place is a stray" {
+  codec = Codec.new(Storage { max_name_bytes: 5 })
+  expect codec.decode("abcd+/ef")?.utf8() == "abcdef"
+  expect codec.decode(each("abcdef", "abc+/def", "abcd/ef", "abcd+/e", "abcd+", "abcd+//ef"))
+    is none
+}
+
+test "no key names the folder itself or its parent" {
+  codec = Codec.new(Storage { max_name_bytes: 5 })
+  expect codec.encode("") == "+"
+  expect codec.encode(".") == "+."
+  expect codec.encode("..") == "+.."
+  expect codec.encode("abcd..") == "abcd+/+.."
+  expect codec.decode(each("", ".", "..", "/", "+a")) is none
+}
+
+test "a reserved name gets a joiner in front, and stays readable" {
+  codec = Codec.new(Storage { reserved_names: ["core"], reserved_stems: ["nul"] })
+  for key in ["core", "nul", "nul.tar.gz", "nul  .txt"] { expect codec.encode(key) == "+{key}" }
+  for key in ["core.txt", "null", "a.nul", "nul x"] { expect codec.encode(key) == key }
+}
+
+test "a folder's name can be reserved too, and the joiner in front counts toward the limit" {
+  codec = Codec.new(Storage { reserved_stems: ["nul"], max_name_bytes: 6 })
+  expect codec.encode("nul.ab") == "+nul.+/ab"
+  expect codec.encode("12345nul.abc") == "12345+/+nul.+/abc"
+}
+
+test "a character that's only forbidden at one end is kept elsewhere" {
+  codec = Codec.new(Storage { forbidden_first: "-", forbidden_last: ".", max_name_bytes: 8 })
+  expect codec.encode("-a-") == "+-a-"
+  expect codec.encode(".a.") == ".a%2e"
+  expect codec.encode("123456.-b") == "123456.+/+-b"
+}
+
+test "the joiner is never a character that starts a reserved name" {
+  expect Codec.new(Storage { reserved_names: ["x", "+x"] }).encode("x") == "=x"
 }

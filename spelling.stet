@@ -3,8 +3,8 @@ import ./alphabet { Alphabet, hex_digit }
 
 pub fn spell(alphabet: Alphabet, key: [u8]) -> Text {
   var spelling = ""
-  for byte in key {
-    if alphabet.keeps(Char(byte)) {
+  for at, byte in key {
+    if alphabet.keeps(Char(byte), is_last: at == key.size - 1) {
       spelling.push_char(Char(byte))
     } else {
       spelling.push(alphabet.escape_mark)

@@ -5,14 +5,45 @@
 pub data Storage {
   // Characters that no name may contain. Slashes and control characters needn't be listed.
   forbidden: Text = "",
+  // Characters that a name may contain, but not start with.
+  forbidden_first: Text = "",
+  // Characters that a name may contain, but not end with.
+  forbidden_last: Text = "",
+  // Names that can't be used. The empty name, "." and ".." needn't be listed.
+  reserved_names: List<Text> = [],
+  // Names that can't be used even with an extension, or with spaces before it, as on Windows.
+  reserved_stems: List<Text> = [],
+  // The limit on each name, in bytes of UTF-8. If the storage counts characters or UTF-16 units,
+  // give the same number, since a name never has more of those than it has bytes.
+  max_name_bytes: Int = 255,
+}
+
+// A folder's name needs room for one character between two marks.
+pub const min_name_limit = 3
+
+// Whether a name is reserved or has a forbidden first character. A mark in front mends either.
+internal fn Storage.refuses_start(self, name: Str) -> Bool {
+  first = name.chars.first() else return true
+  @forbidden_first.chars.has(first)
+    or name == "."
+    or name == ".."
+    or @reserved_names.any(reserved => reserved == name)
+    or @reserved_stems.any(stem => has_stem(name, stem))
+}
+
+fn has_stem(name: Str, stem: Str) -> Bool {
+  after = name.strip_prefix(stem) else return false
+  extension = after.trim_start_chars(" ")
+  extension.is_empty() or extension[0] == '.'
 }
 
 // Why no keys can be stored under a description.
-pub type Unusable = digit_forbidden(Char) | too_few_characters
+pub type Unusable = name_limit_too_small | digit_forbidden(Char) | too_few_characters
 
 Unusable is Shown {
   fn text(self) -> Text {
     match self {
+      :name_limit_too_small => "max_name_bytes has to be at least {min_name_limit}"
       :digit_forbidden(digit) => "escapes need the hex digit {digit}, which the storage forbids"
       :too_few_characters => "the storage allows too few characters to spare some as marks"
     }

@@ -1,0 +1,36 @@
+// A storage system's own view of a path, written from what the fields of Storage mean. It uses
+// none of the package's code.
+import keynames { Storage }
+
+pub fn is_legal(storage: Storage, path: Str) -> Bool {
+  path.split('/').all(name => is_legal_name(storage, name))
+}
+
+fn is_legal_name(storage: Storage, name: Str) -> Bool {
+  chars = name.char_list()
+  stem = name.cut('.').0.trim_end_chars(" ")
+  1 <= name.size <= storage.max_name_bytes
+    and name != "."
+    and name != ".."
+    and not name.has_controls()
+    and not chars.any(c => storage.forbidden.chars.has(c))
+    and not storage.forbidden_first.chars.has(chars[0])
+    and not storage.forbidden_last.chars.has(chars[chars.size - 1])
+    and not storage.reserved_names.any(reserved => reserved == name)
+    and not storage.reserved_stems.any(reserved => reserved == stem)
+}
+
+// Holds files as the storage would.
+pub data Drive { storage: Storage, files: Set<Text> = Set(), folders: Set<Text> = Set() }
+
+// Returns false if the storage would refuse the path, or if it clashes with one that's there.
+pub fn Drive.create(edit self, path: Str) -> Bool {
+  if not is_legal(@storage, path) { return false }
+  for at, byte in path.bytes {
+    if byte != '/' { continue }
+    if @files.has(path[..at]) { return false }
+    @folders.add(path[..at])
+  }
+
+  not @folders.has(path) and @files.add(path)
+}

@@ -1,0 +1,89 @@
+// Tries the rules in NOTES.md on many storages and keys, as a user of the package would see them.
+import keynames { Codec, Storage }
+import ./judge { Drive }
+
+// Keys and descriptions are made of these few pieces, so that they often meet.
+const pieces: List<Text> = ["a", "z", "1", ".", " ", "/", "%", "+", "=", ":", "-", "nul", "\0"]
+
+type Word = List<u8> where it.size <= 60
+
+fn text_of(word: Word) -> Text { word.map(pick => pieces[Int(pick) % pieces.size]).join("") }
+
+data Sketch {
+  forbidden: Word,
+  forbidden_first: Word,
+  forbidden_last: Word,
+  reserved_names: List<Word>,
+  reserved_stems: List<Word>,
+  limit: u8,
+}
+
+// The hex digits are left allowed, since a storage without them is refused.
+fn Sketch.storage(self) -> Storage {
+  Storage {
+    forbidden: text_of(@forbidden).replace("a", "").replace("1", ""),
+    forbidden_first: text_of(@forbidden_first),
+    forbidden_last: text_of(@forbidden_last).replace("a", "").replace("1", ""),
+    reserved_names: @reserved_names.map(word => text_of(word.first_items(2))),
+    reserved_stems: @reserved_stems.map(word => text_of(word.first_items(2))),
+    max_name_bytes: 3 + Int(@limit) % 10,
+  }
+}
+
+// Stores all the keys side by side, and reads each one back.
+fn check_keys(storage: Storage, keys: [List<u8>]) {
+  codec = Codec.new(storage)
+  var drive = Drive { storage }
+  for key in Set.of(keys) {
+    path = codec.encode(key)
+    expect drive.create(path)
+    expect codec.decode(path) == key
+  }
+}
+
+test "any keys can be stored together and read back" (sketch: Sketch, words: List<Word>) {
+  check_keys(sketch.storage(), words.map(word => text_of(word).into_bytes()))
+}
+
+test "so can any bytes" (sketch: Sketch, keys: List<List<u8>>) {
+  check_keys(sketch.storage(), keys)
+}
+
+test "so can all the prefixes of a key" (sketch: Sketch, word: Word) {
+  key = text_of(word).into_bytes()
+  check_keys(sketch.storage(), List.filled_by(key.size + 1, size => copy key[..size]))
+}
+
+// Every text of up to `count` parts.
+fn all_texts(parts: [Text], count: Int) -> List<Text> {
+  var texts: List<Text> = [""]
+  for _ in 0..count {
+    texts = [""] + texts.flat_map(text => parts.map(part => text + part))
+  }
+
+  texts
+}
+
+const cramped = Storage {
+  forbidden: ":",
+  forbidden_first: "-",
+  forbidden_last: ". ",
+  reserved_names: ["a"],
+  reserved_stems: ["nul"],
+}
+
+test "so can all short keys at once" {
+  storage = Storage { ..cramped, max_name_bytes: each(3, 4, 6) }
+  check_keys(storage, all_texts(pieces, 3).map(text => copy text.bytes))
+}
+
+test "no two short paths are taken for the same key" {
+  codec = Codec.new(Storage { ..cramped, max_name_bytes: 3 })
+  var keys = Set<List<u8>>()
+  for path in all_texts(["a", "%", "2", "e", ".", "+", "/"], 5) {
+    if codec.decode(path) is some(key) { expect keys.add(key) }
+  }
+
+  // There are 62 plain names, 7 single escapes, "+a" and "+".
+  expect keys.size == 71
+}
