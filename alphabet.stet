@@ -1,34 +1,49 @@
 // Decides which characters are written to a storage system, and which of them serve as marks.
-import ./storage { Storage, Unusable, min_name_limit }
+import ./characters
+import ./storage { Case, Storage, Unusable, min_name_limit }
 
 // These stand in, in this order, for a usual mark that the storage forbids. None is a hex digit.
 const spare_marks: Str = "=_-!@,#$&;zqjxkvwy"
 
 pub type Alphabet {
+  // Its reserved names are in the form that they'd be written in.
   pub readonly storage: Storage,
   // Comes before the two hex digits of a byte that can't be written as it is.
   pub readonly escape_mark: Ascii,
   // Stands for nothing. It ends a folder's name, and starts a name that would be refused without
   // it.
   pub readonly joiner: Ascii,
+  // Says which letters are capitals. A storage that tells the cases apart doesn't need one.
+  pub readonly capital_mark: Ascii?,
 }
 
-pub fn Alphabet.new(take storage: Storage) -> Alphabet fails Unusable {
+// A piece of a key, with the character that's written for it. Letters are `plain` too, unless the
+// storage ignores case.
+pub type Symbol = plain(Char) | small(Char) | capital(Char) | escaped(u8)
+
+pub fn Alphabet.new(described: Storage) -> Alphabet fails Unusable {
+  storage = described.with_names_as_written()
   if storage.max_name_bytes < min_name_limit { fail :name_limit_too_small }
   for value in 0..16 {
-    digit = Char(hex_digit(u8(value)))
+    digit = Char(hex_digit(storage.case, u8(value)))
     if not allows(storage, digit, is_last: true) { fail :digit_forbidden(digit) }
   }
 
   escape_mark = choose_mark(storage, '%', [])
   joiner = choose_mark(storage, '+', [escape_mark])
-  Alphabet { storage, escape_mark, joiner }
+  capital_mark: Ascii? = if storage.case is :sensitive {
+    none
+  } else {
+    choose_mark(storage, '^', [escape_mark, joiner])
+  }
+
+  Alphabet { storage, escape_mark, joiner, capital_mark }
 }
 
 fn choose_mark(storage: Storage, usual: Ascii, taken: [Ascii]) -> Ascii fails Unusable {
   if can_be_mark(storage, usual) and not taken.has(usual) { return usual }
   for byte in spare_marks.bytes {
-    spare = Ascii(byte)
+    spare = in_case(storage.case, Ascii(byte))
     if can_be_mark(storage, spare) and not taken.has(spare) { return spare }
   }
 
@@ -43,15 +58,53 @@ fn can_be_mark(storage: Storage, mark: Ascii) -> Bool {
     and not storage.reserved_stems.any(stem => stem.get(0) == mark)
 }
 
-pub fn hex_digit(value: u8) -> Ascii {
+pub fn Alphabet.hex_digit(self, value: u8) -> Ascii {
   require value < 16
 
-  if value < 10 { '0' + value } else { 'a' + value - 10 }
+  hex_digit(@storage.case, value)
 }
 
-// Whether a key's character can be written without an escape. The last one ends the file's name.
-pub fn Alphabet.keeps(self, c: Char, is_last: Bool) -> Bool {
-  allows(@storage, c, is_last) and c != Char(@escape_mark) and c != Char(@joiner)
+fn hex_digit(case: Case, value: u8) -> Ascii {
+  require value < 16
+
+  in_case(case, if value < 10 { '0' + value } else { 'a' + value - 10 })
+}
+
+fn in_case(case: Case, c: Ascii) -> Ascii {
+  if case is :uppercased { Ascii(c.upper_ascii()) } else { c }
+}
+
+// Returns how a key's character is written, or none if it has to be escaped. The key's last
+// character is also the last of its file's name.
+pub fn Alphabet.symbol_for(self, c: Char, is_last: Bool) -> Symbol? {
+  letter = @letter_with_ignored_case(c) else {
+    return if @can_write(c, is_last) { :plain(c) } else { none }
+  }
+
+  written = if @storage.case is :uppercased { letter.capital } else { letter.small }
+  if not @can_write(written, is_last) { return none }
+  if c == letter.small { :small(written) } else { :capital(written) }
+}
+
+// Returns the key's character that a written one stands for.
+pub fn Alphabet.meaning(self, written: Char, is_shifted: Bool) -> Char {
+  letter = @letter_with_ignored_case(written) else return written
+  if is_shifted { letter.capital } else { letter.small }
+}
+
+fn Alphabet.letter_with_ignored_case(self, c: Char) -> characters.Letter? {
+  if @storage.case is :sensitive { none } else { characters.letter_of(c) }
+}
+
+pub fn Alphabet.is_capital_mark(self, c: Char) -> Bool {
+  @capital_mark is some(mark) and c == Char(mark)
+}
+
+fn Alphabet.can_write(self, c: Char, is_last: Bool) -> Bool {
+  allows(@storage, c, is_last)
+    and c != Char(@escape_mark)
+    and c != Char(@joiner)
+    and not @is_capital_mark(c)
 }
 
 fn allows(storage: Storage, c: Char, is_last: Bool) -> Bool {

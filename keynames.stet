@@ -9,13 +9,14 @@ import ./spelling
 import ./storage as description
 
 pub type Storage = description.Storage
+pub type Case = description.Case
 pub type Unusable = description.Unusable
 
 // Converts between keys and paths for one storage system.
 pub type Codec { alphabet: Alphabet }
 
 // Fails if the storage allows too little to spell every key.
-pub fn Codec.new(take storage: Storage) -> Codec fails Unusable {
+pub fn Codec.new(storage: Storage) -> Codec fails Unusable {
   Codec { alphabet: Alphabet.new(storage) }
 }
 

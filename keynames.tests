@@ -76,3 +76,43 @@ test "a character that's only forbidden at one end is kept elsewhere" {
 test "the joiner is never a character that starts a reserved name" {
   expect Codec.new(Storage { reserved_names: ["x", "+x"] }).encode("x") == "=x"
 }
+
+test "a storage that tells the cases apart gets capitals as they are" {
+  expect Codec.new(Storage { case: :sensitive }).encode("README^.md") == "README^.md"
+}
+
+test "one or two capitals take a mark each" {
+  codec = Codec.new(Storage { case: :ignored })
+  expect codec.encode("ReadMe") == "^read^me"
+  expect codec.encode("userID") == "user^i^d"
+  expect codec.encode("x^2") == "x%5e2"
+}
+
+test "more capitals are locked, and the lock runs over what isn't a letter" {
+  codec = Codec.new(Storage { case: :ignored })
+  expect codec.encode("FAQ") == "^^faq"
+  expect codec.encode("README.md") == "^^readme^.md"
+  expect codec.encode("HTTPServer") == "^^https^erver"
+  expect codec.encode("MAX_SIZE/2X") == "^^max_size%2f2x"
+  expect codec.encode("01ARZ3NDEKTSV4RRFFQ69G5FAV") == "01^^arz3ndektsv4rrffq69g5fav"
+}
+
+test "capitals that are marked another way, or not at all, make a stray" {
+  codec = Codec.new(Storage { case: :ignored })
+  expect codec.decode(each("FAQ", "^f^a^q", "^^faq^", "^^Faq", "^^a", "^1", "^^^a", "a^", "%41"))
+    is none
+}
+
+test "a storage that lists names in capitals is given capitals" {
+  codec = Codec.new(Storage { case: :uppercased, forbidden: "^=_-!@,#$&;" })
+  expect codec.encode("Quiz/1") == "ZQUI%7A%2F1"
+  expect codec.decode("ZQUI%7A%2F1")?.utf8() == "Quiz/1"
+  expect codec.decode("quit") is none
+}
+
+test "reserved names are compared as the storage compares names" {
+  storage = Storage { reserved_stems: ["Nul"] }
+  expect Codec.new(Storage { ..storage, case: :ignored }).encode("nul.c") == "+nul.c"
+  expect Codec.new(Storage { ..storage, case: :uppercased }).encode("nul.c") == "+NUL.C"
+  expect Codec.new(Storage { ..storage, case: :sensitive }).encode("nul.c") == "nul.c"
+}

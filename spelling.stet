@@ -1,19 +1,89 @@
 // Spells a key in the characters that a storage system allows, and reads a spelling back.
-import ./alphabet { Alphabet, hex_digit }
+//
+// A byte that can't be written is an escape, such as %2f. Where case is ignored, all letters are
+// written in one case, and the capital mark says which were capitals: `^read^me` is ReadMe, and
+// `^^readme^.md` is README.md.
+import ./alphabet { Alphabet, Symbol }
+
+// Locking and unlocking take three marks, so fewer capitals than this are marked one by one.
+const capitals_worth_locking = 3
+
+// How letters are read. Each capital mark moves on to the next of these, and round to the first.
+type Shift = off | once | locked
 
 pub fn spell(alphabet: Alphabet, key: [u8]) -> Text {
-  var spelling = ""
-  for at, byte in key {
-    if alphabet.keeps(Char(byte), is_last: at == key.size - 1) {
-      spelling.push_char(Char(byte))
-    } else {
-      spelling.push(alphabet.escape_mark)
-      spelling.push(hex_digit(byte / 16))
-      spelling.push(hex_digit(byte % 16))
+  symbols = symbols_of(alphabet, key)
+  ahead = capitals_ahead(symbols)
+  var spelling = "", shift = Shift.off
+  for at, symbol in symbols {
+    wanted = shift_for(symbol, shift, ahead[at])
+    if alphabet.capital_mark is some(mark) {
+      while shift != wanted {
+        spelling.push(mark)
+        shift = shift.next()
+      }
     }
+
+    add_symbol(edit spelling, alphabet, symbol)
+    shift = shift.after_character()
   }
 
   spelling
+}
+
+fn symbols_of(alphabet: Alphabet, key: [u8]) -> List<Symbol> {
+  var symbols = List<Symbol>()
+  for at, byte in key {
+    symbols.push(alphabet.symbol_for(Char(byte), is_last: at == key.size - 1) else :escaped(byte))
+  }
+
+  symbols
+}
+
+// Counts, from each symbol on, the capitals that come before the next small letter.
+fn capitals_ahead(symbols: [Symbol]) -> List<Size> {
+  var counts = List.filled(symbols.size, Size(0)), count: Size = 0
+  for at, symbol in reverse symbols {
+    match symbol {
+      :capital(_) => count += 1
+      :small(_) => count = 0
+      :plain(_) | :escaped(_) => {}
+    }
+
+    counts[at] = count
+  }
+
+  counts
+}
+
+// A lock runs from one capital to another, over any digits and punctuation between them.
+fn shift_for(symbol: Symbol, shift: Shift, ahead: Size) -> Shift {
+  match symbol {
+    :capital(_) => if shift is :locked or ahead >= capitals_worth_locking { :locked } else { :once }
+    :small(_) => :off
+    :plain(_) | :escaped(_) => if shift is :locked and ahead > 0 { :locked } else { :off }
+  }
+}
+
+table Shift.next(self) -> Shift {
+  :off    => :once
+  :once   => :locked
+  :locked => :off
+}
+
+fn Shift.after_character(self) -> Shift {
+  if self is :once { :off } else { self }
+}
+
+fn add_symbol(edit spelling: Text, alphabet: Alphabet, symbol: Symbol) {
+  match symbol {
+    :plain(c) | :small(c) | :capital(c) => spelling.push_char(c)
+    :escaped(byte) => {
+      spelling.push(alphabet.escape_mark)
+      spelling.push(alphabet.hex_digit(byte / 16))
+      spelling.push(alphabet.hex_digit(byte % 16))
+    }
+  }
 }
 
 // Undoes `spell`. It also reads some text that `spell` never writes, such as a needless escape.
@@ -29,13 +99,17 @@ pub fn read(alphabet: Alphabet, spelling: Str) -> List<u8>? {
 // What the next character is: any character, or one of an escape's digits.
 type Expected = character | high_digit | low_digit(u8)
 
-type Reader { key: List<u8> = [], expected: Expected = :character }
+type Reader { key: List<u8> = [], expected: Expected = :character, shift: Shift = :off }
 
 // Returns false if the character can't come next.
 fn Reader.take_in(edit self, alphabet: Alphabet, c: Char) -> Bool {
   match @expected {
     :character if c == Char(alphabet.escape_mark) => @expected = :high_digit
-    :character => @key.extend("{c}")
+    :character if alphabet.is_capital_mark(c) => @shift = @shift.next()
+    :character => {
+      @key.extend("{alphabet.meaning(c, is_shifted: @shift is not :off)}")
+      @shift = @shift.after_character()
+    }
     :high_digit => @expected = :low_digit(u8(c.to_digit(16) else return false))
     :low_digit(high) => {
       @key.push(high * 16 + u8(c.to_digit(16) else return false))

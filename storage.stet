@@ -13,13 +13,41 @@ pub data Storage {
   reserved_names: List<Text> = [],
   // Names that can't be used even with an extension, or with spaces before it, as on Windows.
   reserved_stems: List<Text> = [],
+  // How names that differ in case are treated. Reserved names are compared in the same way.
+  case: Case = :ignored,
   // The limit on each name, in bytes of UTF-8. If the storage counts characters or UTF-16 units,
   // give the same number, since a name never has more of those than it has bytes.
   max_name_bytes: Int = 255,
 }
 
+pub type Case =
+  // "a" and "A" are different names.
+  | sensitive
+  // They're the same name, and it's listed either as it was written or in small letters.
+  | ignored
+  // They're the same name, and it's listed in capitals.
+  | uppercased
+
 // A folder's name needs room for one character between two marks.
 pub const min_name_limit = 3
+
+// The package writes just one of the names that a storage takes to be the same. Putting the
+// reserved names in that form lets them be compared byte for byte.
+internal fn Storage.with_names_as_written(self) -> Storage {
+  Storage {
+    ..self,
+    reserved_names: @reserved_names.map(name => @as_written(name)),
+    reserved_stems: @reserved_stems.map(stem => @as_written(stem)),
+  }
+}
+
+fn Storage.as_written(self, name: Str) -> Text {
+  match @case {
+    :sensitive => name
+    :ignored => name.lower_ascii()
+    :uppercased => name.upper_ascii()
+  }
+}
 
 // Whether a name is reserved or has a forbidden first character. A mark in front mends either.
 internal fn Storage.refuses_start(self, name: Str) -> Bool {

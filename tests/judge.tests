@@ -2,13 +2,28 @@
 // none of the package's code.
 import keynames { Storage }
 
+// Two paths are the same to the storage if this gives the same for both.
+pub fn compared(storage: Storage, path: Str) -> Text {
+  if storage.case is :sensitive { path } else { path.lower_ascii() }
+}
+
+// Whether a listing is sure to show the path just as it was written.
+fn is_listed_unchanged(storage: Storage, path: Str) -> Bool {
+  match storage.case {
+    :sensitive => true
+    :ignored => path.lower_ascii() == path
+    :uppercased => path.upper_ascii() == path
+  }
+}
+
 pub fn is_legal(storage: Storage, path: Str) -> Bool {
   path.split('/').all(name => is_legal_name(storage, name))
 }
 
 fn is_legal_name(storage: Storage, name: Str) -> Bool {
   chars = name.char_list()
-  stem = name.cut('.').0.trim_end_chars(" ")
+  whole = compared(storage, name)
+  stem = whole.cut('.').0.trim_end_chars(" ")
   1 <= name.size <= storage.max_name_bytes
     and name != "."
     and name != ".."
@@ -16,16 +31,18 @@ fn is_legal_name(storage: Storage, name: Str) -> Bool {
     and not chars.any(c => storage.forbidden.chars.has(c))
     and not storage.forbidden_first.chars.has(chars[0])
     and not storage.forbidden_last.chars.has(chars[chars.size - 1])
-    and not storage.reserved_names.any(reserved => reserved == name)
-    and not storage.reserved_stems.any(reserved => reserved == stem)
+    and not storage.reserved_names.any(reserved => compared(storage, reserved) == whole)
+    and not storage.reserved_stems.any(reserved => compared(storage, reserved) == stem)
 }
 
 // Holds files as the storage would.
 pub data Drive { storage: Storage, files: Set<Text> = Set(), folders: Set<Text> = Set() }
 
-// Returns false if the storage would refuse the path, or if it clashes with one that's there.
-pub fn Drive.create(edit self, path: Str) -> Bool {
-  if not is_legal(@storage, path) { return false }
+// Returns false if the storage would refuse or change the path, or if it clashes with one that's
+// there.
+pub fn Drive.create(edit self, written: Str) -> Bool {
+  if not is_legal(@storage, written) or not is_listed_unchanged(@storage, written) { return false }
+  path = compared(@storage, written)
   for at, byte in path.bytes {
     if byte != '/' { continue }
     if @files.has(path[..at]) { return false }

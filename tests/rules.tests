@@ -1,9 +1,11 @@
 // Tries the rules in NOTES.md on many storages and keys, as a user of the package would see them.
-import keynames { Codec, Storage }
+import keynames { Case, Codec, Storage }
 import ./judge { Drive }
 
 // Keys and descriptions are made of these few pieces, so that they often meet.
-const pieces: List<Text> = ["a", "z", "1", ".", " ", "/", "%", "+", "=", ":", "-", "nul", "\0"]
+const pieces: List<Text> = [
+  "a", "A", "z", "ZZ", "1", ".", " ", "/", "%", "+", "^", "=", ":", "-", "nul", "Nul", "\0",
+]
 
 type Word = List<u8> where it.size <= 60
 
@@ -15,17 +17,23 @@ data Sketch {
   forbidden_last: Word,
   reserved_names: List<Word>,
   reserved_stems: List<Word>,
+  case: Case,
   limit: u8,
 }
 
 // The hex digits are left allowed, since a storage without them is refused.
+fn without_digits(text: Str) -> Text {
+  Text.from_chars(text.chars.filter(c => c.to_digit(16) is none))
+}
+
 fn Sketch.storage(self) -> Storage {
   Storage {
-    forbidden: text_of(@forbidden).replace("a", "").replace("1", ""),
+    forbidden: without_digits(text_of(@forbidden)),
     forbidden_first: text_of(@forbidden_first),
-    forbidden_last: text_of(@forbidden_last).replace("a", "").replace("1", ""),
+    forbidden_last: without_digits(text_of(@forbidden_last)),
     reserved_names: @reserved_names.map(word => text_of(word.first_items(2))),
     reserved_stems: @reserved_stems.map(word => text_of(word.first_items(2))),
+    case: @case,
     max_name_bytes: 3 + Int(@limit) % 10,
   }
 }
@@ -73,7 +81,7 @@ const cramped = Storage {
 }
 
 test "so can all short keys at once" {
-  storage = Storage { ..cramped, max_name_bytes: each(3, 4, 6) }
+  storage = Storage { ..cramped, case: each(Case.all), max_name_bytes: each(3, 4, 6) }
   check_keys(storage, all_texts(pieces, 3).map(text => copy text.bytes))
 }
 
@@ -86,4 +94,22 @@ test "no two short paths are taken for the same key" {
 
   // There are 62 plain names, 7 single escapes, "+a" and "+".
   expect keys.size == 71
+}
+
+test "no two ways of marking capitals are taken for the same key" {
+  codec = Codec.new(Storage { case: :ignored })
+  var keys = Set<List<u8>>()
+  for path in all_texts(["a", "1", "^"], 8) {
+    if codec.decode(path) is some(key) { expect keys.add(key) }
+  }
+
+  for key in all_texts(["a", "A", "1"], 4) { expect key.is_empty() or keys.has(key.bytes) }
+}
+
+test "a stretch of capitals never takes more than three marks, or more than one for each" {
+  codec = Codec.new(Storage { case: :ignored })
+  for key in all_texts(["a", "A", "1"], 7) {
+    allowed = key.split('a').list().sum(stretch => min(stretch.count("A"), 3))
+    expect codec.encode(key).count("^") <= allowed
+  }
 }
