@@ -108,8 +108,20 @@ fn Alphabet.can_write(self, c: Char, is_last: Bool) -> Bool {
 }
 
 fn allows(storage: Storage, c: Char, is_last: Bool) -> Bool {
-  c is ' '..='~'
+  characters.is_visible(c)
     and c != '/'
+    and (characters.is_ascii(c) or allows_non_ascii(storage, c))
     and not storage.forbidden.chars.has(c)
     and not (is_last and storage.forbidden_last.chars.has(c))
+}
+
+fn allows_non_ascii(storage: Storage, c: Char) -> Bool {
+  // A character can't be split between names, and may have a joiner on each side.
+  if c.utf8_size() + 2 > storage.max_name_bytes or storage.non_ascii is :forbidden { return false }
+
+  match storage.case {
+    :sensitive => true
+    :ignored => not characters.has_irregular_case(c)
+    :uppercased => false
+  }
 }

@@ -1,10 +1,44 @@
 // The facts about characters that decide how a key is spelled.
+import ./character_tables as tables
+
+// Whether a character shows as itself in a listing. Of the spaces, only U+0020 counts.
+pub fn is_visible(c: Char) -> Bool {
+  if is_ascii(c) { c is ' '..='~' } else { is_in(tables.visible, c) }
+}
+
+// Whether storages disagree about a character's case, or fold it together with more than one other.
+pub fn has_irregular_case(c: Char) -> Bool { not is_ascii(c) and is_in(tables.irregular_case, c) }
+
+pub fn is_ascii(c: Char) -> Bool { Int(c) < 128 }
+
+fn is_in(set: [u32], c: Char) -> Bool { set.partition_point(edge => edge <= u32(c)) % 2 == 1 }
 
 // A letter in both of its cases.
 pub data Letter { small: Char, capital: Char }
 
 // Returns the letter that `c` is one case of.
 pub fn letter_of(c: Char) -> Letter? {
+  if not is_ascii(c) { return try letters.get(c) }
   if c is not 'a'..='z' | 'A'..='Z' { return none }
   Letter { small: c.lower_ascii(), capital: c.upper_ascii() }
+}
+
+// Each letter beyond ASCII, under both of its cases.
+const letters: Map<Char, Letter> = letters_by_case()
+
+fn letters_by_case() -> Map<Char, Letter> {
+  var by_case = Map<Char, Letter>()
+  for (first, last, step, to_small) in tables.capital_runs {
+    for code in first..=last by step {
+      letter = Letter { small: char_at(code + to_small), capital: char_at(code) }
+      by_case[letter.small] = letter
+      by_case[letter.capital] = letter
+    }
+  }
+
+  by_case
+}
+
+fn char_at(code: Int) -> Char {
+  Char.of(u32(code)) else panic("the tables hold only characters")
 }

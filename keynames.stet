@@ -8,6 +8,8 @@ import ./layout
 import ./spelling
 import ./storage as description
 
+pub type NonAscii = description.NonAscii
+
 pub type Storage = description.Storage
 pub type Case = description.Case
 pub type Unusable = description.Unusable

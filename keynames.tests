@@ -116,3 +116,38 @@ test "reserved names are compared as the storage compares names" {
   expect Codec.new(Storage { ..storage, case: :uppercased }).encode("nul.c") == "+NUL.C"
   expect Codec.new(Storage { ..storage, case: :sensitive }).encode("nul.c") == "nul.c"
 }
+
+test "other scripts stay readable, and their capitals are marked too" {
+  codec = Codec.new(Storage { case: :ignored })
+  expect codec.encode("東京/🗼") == "東京%2f🗼"
+  expect codec.encode("Москва, СССР") == "^москва, ^^ссср"
+  expect codec.encode("Été") == "^été"
+}
+
+test "a letter whose case is irregular is escaped, but only where case is ignored" {
+  key = "ß ς ı \u{212a}"
+  expect Codec.new(Storage { case: :ignored }).encode(key) == "%c3%9f %cf%82 %c4%b1 %e2%84%aa"
+  expect Codec.new(Storage { case: :sensitive, non_ascii: :exact }).encode(key) == key
+}
+
+test "what wouldn't show in a listing is escaped" {
+  codec = Codec.new(Storage { case: :sensitive })
+  expect codec.encode("a\u{202e}b\u{a0}\u{fffd}") == "a%e2%80%aeb%c2%a0%ef%bf%bd"
+  expect codec.encode([0xc3, 0xc3, 0xa9, 0xe6, 0x9d]) == "%c3é%e6%9d"
+  expect codec.decode([0xc3]) is none
+}
+
+test "a storage may forbid some characters beyond ASCII, or all of them" {
+  expect Codec.new(Storage { forbidden: "é" }).encode("éèÉ") == "%c3%a9è%c3%89"
+  expect Codec.new(Storage { non_ascii: :forbidden }).encode("é") == "%c3%a9"
+  expect Codec.new(Storage { case: :uppercased }).encode("é") == "%C3%A9"
+}
+
+test "a character is never split between names" {
+  expect Codec.new(Storage { max_name_bytes: 6 }).encode("東京都") == "東+/京都"
+  expect Codec.new(Storage { max_name_bytes: 4 }).encode("東") == "%e6+/%9d+/%b1"
+}
+
+test "a reserved name beyond ASCII is matched in any case" {
+  expect Codec.new(Storage { reserved_names: ["ÉTÉ"] }).encode("été") == "+été"
+}

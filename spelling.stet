@@ -32,9 +32,17 @@ pub fn spell(alphabet: Alphabet, key: [u8]) -> Text {
 }
 
 fn symbols_of(alphabet: Alphabet, key: [u8]) -> List<Symbol> {
-  var symbols = List<Symbol>()
-  for at, byte in key {
-    symbols.push(alphabet.symbol_for(Char(byte), is_last: at == key.size - 1) else :escaped(byte))
+  var symbols = List<Symbol>(), at = 0
+  while at < key.size {
+    if key.decode_char(at) is some((c, size))
+        and alphabet.symbol_for(c, is_last: at + size == key.size) is some(symbol) {
+      symbols.push(symbol)
+      at += size
+    } else {
+      // The rest of an escaped character's bytes aren't UTF-8 alone, so they're escaped in turn.
+      symbols.push(:escaped(key[at]))
+      at += 1
+    }
   }
 
   symbols

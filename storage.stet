@@ -1,4 +1,5 @@
 // How a user describes a storage system.
+import unicode
 
 // What a storage system allows in the name of a file or a folder. The description decides how keys
 // are spelled, so files have to be decoded with the one that they were named with.
@@ -15,6 +16,8 @@ pub data Storage {
   reserved_stems: List<Text> = [],
   // How names that differ in case are treated. Reserved names are compared in the same way.
   case: Case = :ignored,
+  // How characters beyond ASCII are treated.
+  non_ascii: NonAscii = :exact,
   // The limit on each name, in bytes of UTF-8. If the storage counts characters or UTF-16 units,
   // give the same number, since a name never has more of those than it has bytes.
   max_name_bytes: Int = 255,
@@ -25,8 +28,14 @@ pub type Case =
   | sensitive
   // They're the same name, and it's listed either as it was written or in small letters.
   | ignored
-  // They're the same name, and it's listed in capitals.
+  // They're the same name, and it's listed in capitals. Only ASCII is written to such a storage.
   | uppercased
+
+pub type NonAscii =
+  // They're stored and compared as they are, apart from their case.
+  | exact
+  // Names have to be ASCII.
+  | forbidden
 
 // A folder's name needs room for one character between two marks.
 pub const min_name_limit = 3
@@ -44,10 +53,13 @@ internal fn Storage.with_names_as_written(self) -> Storage {
 fn Storage.as_written(self, name: Str) -> Text {
   match @case {
     :sensitive => name
-    :ignored => name.lower_ascii()
-    :uppercased => name.upper_ascii()
+    :ignored => folded(name)
+    :uppercased => folded(name).upper_ascii()
   }
 }
+
+// Some storages compare names in capitals, and some fold them. This joins what either would.
+fn folded(name: Str) -> Text { unicode.fold_full(unicode.upper(name)) }
 
 // Whether a name is reserved or has a forbidden first character. A mark in front mends either.
 internal fn Storage.refuses_start(self, name: Str) -> Bool {

@@ -1,18 +1,19 @@
 // A storage system's own view of a path, written from what the fields of Storage mean. It uses
 // none of the package's code.
 import keynames { Storage }
+import unicode
 
 // Two paths are the same to the storage if this gives the same for both.
 pub fn compared(storage: Storage, path: Str) -> Text {
-  if storage.case is :sensitive { path } else { path.lower_ascii() }
+  if storage.case is :sensitive { path } else { unicode.fold_full(unicode.upper(path)) }
 }
 
 // Whether a listing is sure to show the path just as it was written.
 fn is_listed_unchanged(storage: Storage, path: Str) -> Bool {
   match storage.case {
     :sensitive => true
-    :ignored => path.lower_ascii() == path
-    :uppercased => path.upper_ascii() == path
+    :ignored => unicode.lower(path) == path
+    :uppercased => unicode.upper(path) == path
   }
 }
 
@@ -28,6 +29,7 @@ fn is_legal_name(storage: Storage, name: Str) -> Bool {
     and name != "."
     and name != ".."
     and not name.has_controls()
+    and (name.is_ascii() or storage.non_ascii is not :forbidden)
     and not chars.any(c => storage.forbidden.chars.has(c))
     and not storage.forbidden_first.chars.has(chars[0])
     and not storage.forbidden_last.chars.has(chars[chars.size - 1])

@@ -1,10 +1,11 @@
 // Tries the rules in NOTES.md on many storages and keys, as a user of the package would see them.
-import keynames { Case, Codec, Storage }
+import keynames { Case, Codec, NonAscii, Storage }
 import ./judge { Drive }
 
 // Keys and descriptions are made of these few pieces, so that they often meet.
 const pieces: List<Text> = [
-  "a", "A", "z", "ZZ", "1", ".", " ", "/", "%", "+", "^", "=", ":", "-", "nul", "Nul", "\0",
+  "a", "A", "z", "ZZ", "1", ".", " ", "/", "%", "+", "^", "=", ":", "-", "nul", "Nul", "\0", "é",
+  "É", "ß", "ss", "ſ", "東", "🗼",
 ]
 
 type Word = List<u8> where it.size <= 60
@@ -18,6 +19,7 @@ data Sketch {
   reserved_names: List<Word>,
   reserved_stems: List<Word>,
   case: Case,
+  non_ascii: NonAscii,
   limit: u8,
 }
 
@@ -34,6 +36,7 @@ fn Sketch.storage(self) -> Storage {
     reserved_names: @reserved_names.map(word => text_of(word.first_items(2))),
     reserved_stems: @reserved_stems.map(word => text_of(word.first_items(2))),
     case: @case,
+    non_ascii: @non_ascii,
     max_name_bytes: 3 + Int(@limit) % 10,
   }
 }

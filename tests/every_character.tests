@@ -1,0 +1,40 @@
+// Tries every character against the unicode library, which shares no data with the package.
+import keynames { Codec, Storage }
+import unicode
+
+fn all_characters() -> List<Char> {
+  var all = List<Char>()
+  for code in 0..0x11_0000 {
+    if Char.of(u32(code)) is some(c) { all.push(c) }
+  }
+
+  all
+}
+
+// Every character that can appear in a path.
+fn written_characters(storage: Storage) -> Set<Char> {
+  Set.of(Codec.new(storage).encode(Text.from_chars(all_characters())).char_list())
+}
+
+test "every character comes back from its path" {
+  codec = Codec.new(Storage { case: each(:sensitive, :ignored, :uppercased), non_ascii: :exact })
+  key = Text.from_chars(all_characters())
+  expect codec.decode(codec.encode(key))?.utf8() == key
+}
+
+test "only visible characters are written" {
+  for c in written_characters(Storage { case: :sensitive, non_ascii: :exact }) {
+    expect unicode.is_printable(c) and not unicode.is_default_ignorable(c)
+  }
+}
+
+// So two paths that are the same apart from case are the same path.
+test "where case is ignored, no way of folding it changes or joins the characters that are written" {
+  for c in written_characters(Storage { case: :ignored, non_ascii: :exact }) {
+    text = "{c}"
+    expect unicode.fold_char(c) == c and unicode.fold_full(text) == text
+    expect unicode.lower(text) == text
+    expect unicode.upper(text) == "{unicode.upper_char(c)}"
+    expect unicode.lower_char(unicode.upper_char(c)) == c
+  }
+}
