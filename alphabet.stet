@@ -115,13 +115,29 @@ fn allows(storage: Storage, c: Char, is_last: Bool) -> Bool {
     and not (is_last and storage.forbidden_last.chars.has(c))
 }
 
+// Only characters that the storage's own conversions leave alone are written. So two different
+// paths stay different when it compares them, and a listing shows them unchanged.
 fn allows_non_ascii(storage: Storage, c: Char) -> Bool {
-  // A character can't be split between names, and may have a joiner on each side.
-  if c.utf8_size() + 2 > storage.max_name_bytes or storage.non_ascii is :forbidden { return false }
-
-  match storage.case {
+  survives_case = match storage.case {
     :sensitive => true
     :ignored => not characters.has_irregular_case(c)
     :uppercased => false
   }
+
+  survives_normalization = match storage.non_ascii {
+    :exact => true
+    :normalization_ignored => not characters.is_changed_by_nfc(c)
+    :decomposed => not characters.is_changed_by_nfd(c)
+    :forbidden => false
+  }
+
+  // A character can't be split between names, and may have a joiner on each side.
+  survives_case and survives_normalization and c.utf8_size() + 2 <= storage.max_name_bytes
+}
+
+// Whether the storage might swap two characters that are written side by side.
+pub fn Alphabet.may_reorder(self, first: Char, second: Char) -> Bool {
+  @storage.non_ascii is :normalization_ignored | :decomposed
+    and characters.is_reorderable(second)
+    and characters.is_reorderable(first)
 }

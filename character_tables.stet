@@ -130,6 +130,100 @@ pub const irregular_case: [u32] = [
   0x212c, 0xab70, 0xabc0, 0xfb00, 0xfb07, 0xfb13, 0xfb18,
 ]
 
+// Marks that normalization may put in another order.
+pub const reorderable: [u32] = [
+  0x300, 0x34f, 0x350, 0x370, 0x483, 0x488, 0x591, 0x5be, 0x5bf, 0x5c0, 0x5c1, 0x5c3, 0x5c4, 0x5c6,
+  0x5c7, 0x5c8, 0x610, 0x61b, 0x64b, 0x660, 0x670, 0x671, 0x6d6, 0x6dd, 0x6df, 0x6e5, 0x6e7, 0x6e9,
+  0x6ea, 0x6ee, 0x711, 0x712, 0x730, 0x74b, 0x7eb, 0x7f4, 0x816, 0x81a, 0x81b, 0x824, 0x825, 0x828,
+  0x829, 0x82e, 0x859, 0x85c, 0x8d4, 0x8e2, 0x8e3, 0x900, 0x93c, 0x93d, 0x94d, 0x94e, 0x951, 0x955,
+  0x9bc, 0x9bd, 0x9cd, 0x9ce, 0xa3c, 0xa3d, 0xa4d, 0xa4e, 0xabc, 0xabd, 0xacd, 0xace, 0xb3c, 0xb3d,
+  0xb4d, 0xb4e, 0xbcd, 0xbce, 0xc4d, 0xc4e, 0xc55, 0xc57, 0xcbc, 0xcbd, 0xccd, 0xcce, 0xd4d, 0xd4e,
+  0xdca, 0xdcb, 0xe38, 0xe3b, 0xe48, 0xe4c, 0xeb8, 0xeba, 0xec8, 0xecc, 0xf18, 0xf1a, 0xf35, 0xf36,
+  0xf37, 0xf38, 0xf39, 0xf3a, 0xf71, 0xf73, 0xf74, 0xf75, 0xf7a, 0xf7e, 0xf80, 0xf81, 0xf82, 0xf85,
+  0xf86, 0xf88, 0xfc6, 0xfc7, 0x1037, 0x1038, 0x1039, 0x103b, 0x108d, 0x108e, 0x135d, 0x1360,
+  0x1714, 0x1715, 0x1734, 0x1735, 0x17d2, 0x17d3, 0x17dd, 0x17de, 0x18a9, 0x18aa, 0x1939, 0x193c,
+  0x1a17, 0x1a19, 0x1a60, 0x1a61, 0x1a75, 0x1a7d, 0x1a7f, 0x1a80, 0x1ab0, 0x1abe, 0x1b34, 0x1b35,
+  0x1b44, 0x1b45, 0x1b6b, 0x1b74, 0x1baa, 0x1bac, 0x1be6, 0x1be7, 0x1bf2, 0x1bf4, 0x1c37, 0x1c38,
+  0x1cd0, 0x1cd3, 0x1cd4, 0x1ce1, 0x1ce2, 0x1ce9, 0x1ced, 0x1cee, 0x1cf4, 0x1cf5, 0x1cf8, 0x1cfa,
+  0x1dc0, 0x1df6, 0x1dfb, 0x1e00, 0x20d0, 0x20dd, 0x20e1, 0x20e2, 0x20e5, 0x20f1, 0x2cef, 0x2cf2,
+  0x2d7f, 0x2d80, 0x2de0, 0x2e00, 0x302a, 0x3030, 0x3099, 0x309b, 0xa66f, 0xa670, 0xa674, 0xa67e,
+  0xa69e, 0xa6a0, 0xa6f0, 0xa6f2, 0xa806, 0xa807, 0xa8c4, 0xa8c5, 0xa8e0, 0xa8f2, 0xa92b, 0xa92e,
+  0xa953, 0xa954, 0xa9b3, 0xa9b4, 0xa9c0, 0xa9c1, 0xaab0, 0xaab1, 0xaab2, 0xaab5, 0xaab7, 0xaab9,
+  0xaabe, 0xaac0, 0xaac1, 0xaac2, 0xaaf6, 0xaaf7, 0xabed, 0xabee, 0xfb1e, 0xfb1f, 0xfe20, 0xfe30,
+  0x101fd, 0x101fe, 0x102e0, 0x102e1, 0x10376, 0x1037b, 0x10a0d, 0x10a0e, 0x10a0f, 0x10a10, 0x10a38,
+  0x10a3b, 0x10a3f, 0x10a40, 0x10ae5, 0x10ae7, 0x11046, 0x11047, 0x1107f, 0x11080, 0x110b9, 0x110bb,
+  0x11100, 0x11103, 0x11133, 0x11135, 0x11173, 0x11174, 0x111c0, 0x111c1, 0x111ca, 0x111cb, 0x11235,
+  0x11237, 0x112e9, 0x112eb, 0x1133c, 0x1133d, 0x1134d, 0x1134e, 0x11366, 0x1136d, 0x11370, 0x11375,
+  0x11442, 0x11443, 0x11446, 0x11447, 0x114c2, 0x114c4, 0x115bf, 0x115c1, 0x1163f, 0x11640, 0x116b6,
+  0x116b8, 0x1172b, 0x1172c, 0x11c3f, 0x11c40, 0x16af0, 0x16af5, 0x16b30, 0x16b37, 0x1bc9e, 0x1bc9f,
+  0x1d165, 0x1d16a, 0x1d16d, 0x1d173, 0x1d17b, 0x1d183, 0x1d185, 0x1d18c, 0x1d1aa, 0x1d1ae, 0x1d242,
+  0x1d245, 0x1e000, 0x1e007, 0x1e008, 0x1e019, 0x1e01b, 0x1e022, 0x1e023, 0x1e025, 0x1e026, 0x1e02b,
+  0x1e8d0, 0x1e8d7, 0x1e944, 0x1e94b,
+]
+
+// Characters that NFC replaces, or may join to the one before.
+pub const changed_by_nfc: [u32] = [
+  0x300, 0x305, 0x306, 0x30d, 0x30f, 0x310, 0x311, 0x312, 0x313, 0x315, 0x31b, 0x31c, 0x323, 0x329,
+  0x32d, 0x32f, 0x330, 0x332, 0x338, 0x339, 0x340, 0x346, 0x374, 0x375, 0x37e, 0x37f, 0x387, 0x388,
+  0x653, 0x656, 0x93c, 0x93d, 0x958, 0x960, 0x9be, 0x9bf, 0x9d7, 0x9d8, 0x9dc, 0x9de, 0x9df, 0x9e0,
+  0xa33, 0xa34, 0xa36, 0xa37, 0xa59, 0xa5c, 0xa5e, 0xa5f, 0xb3e, 0xb3f, 0xb56, 0xb58, 0xb5c, 0xb5e,
+  0xbbe, 0xbbf, 0xbd7, 0xbd8, 0xc56, 0xc57, 0xcc2, 0xcc3, 0xcd5, 0xcd7, 0xd3e, 0xd3f, 0xd57, 0xd58,
+  0xdca, 0xdcb, 0xdcf, 0xdd0, 0xddf, 0xde0, 0xf43, 0xf44, 0xf4d, 0xf4e, 0xf52, 0xf53, 0xf57, 0xf58,
+  0xf5c, 0xf5d, 0xf69, 0xf6a, 0xf73, 0xf74, 0xf75, 0xf77, 0xf78, 0xf79, 0xf81, 0xf82, 0xf93, 0xf94,
+  0xf9d, 0xf9e, 0xfa2, 0xfa3, 0xfa7, 0xfa8, 0xfac, 0xfad, 0xfb9, 0xfba, 0x102e, 0x102f, 0x1161,
+  0x1176, 0x11a8, 0x11c3, 0x1b35, 0x1b36, 0x1f71, 0x1f72, 0x1f73, 0x1f74, 0x1f75, 0x1f76, 0x1f77,
+  0x1f78, 0x1f79, 0x1f7a, 0x1f7b, 0x1f7c, 0x1f7d, 0x1f7e, 0x1fbb, 0x1fbc, 0x1fbe, 0x1fbf, 0x1fc9,
+  0x1fca, 0x1fcb, 0x1fcc, 0x1fd3, 0x1fd4, 0x1fdb, 0x1fdc, 0x1fe3, 0x1fe4, 0x1feb, 0x1fec, 0x1fee,
+  0x1ff0, 0x1ff9, 0x1ffa, 0x1ffb, 0x1ffc, 0x1ffd, 0x1ffe, 0x2126, 0x2127, 0x212a, 0x212c, 0x2329,
+  0x232b, 0x2adc, 0x2add, 0x3099, 0x309b, 0xf900, 0xfa0e, 0xfa10, 0xfa11, 0xfa12, 0xfa13, 0xfa15,
+  0xfa1f, 0xfa20, 0xfa21, 0xfa22, 0xfa23, 0xfa25, 0xfa27, 0xfa2a, 0xfa6e, 0xfa70, 0xfada, 0xfb1d,
+  0xfb1e, 0xfb1f, 0xfb20, 0xfb2a, 0xfb37, 0xfb38, 0xfb3d, 0xfb3e, 0xfb3f, 0xfb40, 0xfb42, 0xfb43,
+  0xfb45, 0xfb46, 0xfb4f, 0x110ba, 0x110bb, 0x11127, 0x11128, 0x1133e, 0x1133f, 0x11357, 0x11358,
+  0x114b0, 0x114b1, 0x114ba, 0x114bb, 0x114bd, 0x114be, 0x115af, 0x115b0, 0x1d15e, 0x1d165, 0x1d1bb,
+  0x1d1c1, 0x2f800, 0x2fa1e,
+]
+
+// Characters that NFD replaces.
+pub const changed_by_nfd: [u32] = [
+  0xc0, 0xc6, 0xc7, 0xd0, 0xd1, 0xd7, 0xd9, 0xde, 0xe0, 0xe6, 0xe7, 0xf0, 0xf1, 0xf7, 0xf9, 0xfe,
+  0xff, 0x110, 0x112, 0x126, 0x128, 0x131, 0x134, 0x138, 0x139, 0x13f, 0x143, 0x149, 0x14c, 0x152,
+  0x154, 0x166, 0x168, 0x17f, 0x1a0, 0x1a2, 0x1af, 0x1b1, 0x1cd, 0x1dd, 0x1de, 0x1e4, 0x1e6, 0x1f1,
+  0x1f4, 0x1f6, 0x1f8, 0x21c, 0x21e, 0x220, 0x226, 0x234, 0x340, 0x342, 0x343, 0x345, 0x374, 0x375,
+  0x37e, 0x37f, 0x385, 0x38b, 0x38c, 0x38d, 0x38e, 0x391, 0x3aa, 0x3b1, 0x3ca, 0x3cf, 0x3d3, 0x3d5,
+  0x400, 0x402, 0x403, 0x404, 0x407, 0x408, 0x40c, 0x40f, 0x419, 0x41a, 0x439, 0x43a, 0x450, 0x452,
+  0x453, 0x454, 0x457, 0x458, 0x45c, 0x45f, 0x476, 0x478, 0x4c1, 0x4c3, 0x4d0, 0x4d4, 0x4d6, 0x4d8,
+  0x4da, 0x4e0, 0x4e2, 0x4e8, 0x4ea, 0x4f6, 0x4f8, 0x4fa, 0x622, 0x627, 0x6c0, 0x6c1, 0x6c2, 0x6c3,
+  0x6d3, 0x6d4, 0x929, 0x92a, 0x931, 0x932, 0x934, 0x935, 0x958, 0x960, 0x9cb, 0x9cd, 0x9dc, 0x9de,
+  0x9df, 0x9e0, 0xa33, 0xa34, 0xa36, 0xa37, 0xa59, 0xa5c, 0xa5e, 0xa5f, 0xb48, 0xb49, 0xb4b, 0xb4d,
+  0xb5c, 0xb5e, 0xb94, 0xb95, 0xbca, 0xbcd, 0xc48, 0xc49, 0xcc0, 0xcc1, 0xcc7, 0xcc9, 0xcca, 0xccc,
+  0xd4a, 0xd4d, 0xdda, 0xddb, 0xddc, 0xddf, 0xf43, 0xf44, 0xf4d, 0xf4e, 0xf52, 0xf53, 0xf57, 0xf58,
+  0xf5c, 0xf5d, 0xf69, 0xf6a, 0xf73, 0xf74, 0xf75, 0xf77, 0xf78, 0xf79, 0xf81, 0xf82, 0xf93, 0xf94,
+  0xf9d, 0xf9e, 0xfa2, 0xfa3, 0xfa7, 0xfa8, 0xfac, 0xfad, 0xfb9, 0xfba, 0x1026, 0x1027, 0x1b06,
+  0x1b07, 0x1b08, 0x1b09, 0x1b0a, 0x1b0b, 0x1b0c, 0x1b0d, 0x1b0e, 0x1b0f, 0x1b12, 0x1b13, 0x1b3b,
+  0x1b3c, 0x1b3d, 0x1b3e, 0x1b40, 0x1b42, 0x1b43, 0x1b44, 0x1e00, 0x1e9a, 0x1e9b, 0x1e9c, 0x1ea0,
+  0x1efa, 0x1f00, 0x1f16, 0x1f18, 0x1f1e, 0x1f20, 0x1f46, 0x1f48, 0x1f4e, 0x1f50, 0x1f58, 0x1f59,
+  0x1f5a, 0x1f5b, 0x1f5c, 0x1f5d, 0x1f5e, 0x1f5f, 0x1f7e, 0x1f80, 0x1fb5, 0x1fb6, 0x1fbd, 0x1fbe,
+  0x1fbf, 0x1fc1, 0x1fc5, 0x1fc6, 0x1fd4, 0x1fd6, 0x1fdc, 0x1fdd, 0x1ff0, 0x1ff2, 0x1ff5, 0x1ff6,
+  0x1ffe, 0x2126, 0x2127, 0x212a, 0x212c, 0x219a, 0x219c, 0x21ae, 0x21af, 0x21cd, 0x21d0, 0x2204,
+  0x2205, 0x2209, 0x220a, 0x220c, 0x220d, 0x2224, 0x2225, 0x2226, 0x2227, 0x2241, 0x2242, 0x2244,
+  0x2245, 0x2247, 0x2248, 0x2249, 0x224a, 0x2260, 0x2261, 0x2262, 0x2263, 0x226d, 0x2272, 0x2274,
+  0x2276, 0x2278, 0x227a, 0x2280, 0x2282, 0x2284, 0x2286, 0x2288, 0x228a, 0x22ac, 0x22b0, 0x22e0,
+  0x22e4, 0x22ea, 0x22ee, 0x2329, 0x232b, 0x2adc, 0x2add, 0x304c, 0x304d, 0x304e, 0x304f, 0x3050,
+  0x3051, 0x3052, 0x3053, 0x3054, 0x3055, 0x3056, 0x3057, 0x3058, 0x3059, 0x305a, 0x305b, 0x305c,
+  0x305d, 0x305e, 0x305f, 0x3060, 0x3061, 0x3062, 0x3063, 0x3065, 0x3066, 0x3067, 0x3068, 0x3069,
+  0x306a, 0x3070, 0x3072, 0x3073, 0x3075, 0x3076, 0x3078, 0x3079, 0x307b, 0x307c, 0x307e, 0x3094,
+  0x3095, 0x309e, 0x309f, 0x30ac, 0x30ad, 0x30ae, 0x30af, 0x30b0, 0x30b1, 0x30b2, 0x30b3, 0x30b4,
+  0x30b5, 0x30b6, 0x30b7, 0x30b8, 0x30b9, 0x30ba, 0x30bb, 0x30bc, 0x30bd, 0x30be, 0x30bf, 0x30c0,
+  0x30c1, 0x30c2, 0x30c3, 0x30c5, 0x30c6, 0x30c7, 0x30c8, 0x30c9, 0x30ca, 0x30d0, 0x30d2, 0x30d3,
+  0x30d5, 0x30d6, 0x30d8, 0x30d9, 0x30db, 0x30dc, 0x30de, 0x30f4, 0x30f5, 0x30f7, 0x30fb, 0x30fe,
+  0x30ff, 0xac00, 0xd7a4, 0xf900, 0xfa0e, 0xfa10, 0xfa11, 0xfa12, 0xfa13, 0xfa15, 0xfa1f, 0xfa20,
+  0xfa21, 0xfa22, 0xfa23, 0xfa25, 0xfa27, 0xfa2a, 0xfa6e, 0xfa70, 0xfada, 0xfb1d, 0xfb1e, 0xfb1f,
+  0xfb20, 0xfb2a, 0xfb37, 0xfb38, 0xfb3d, 0xfb3e, 0xfb3f, 0xfb40, 0xfb42, 0xfb43, 0xfb45, 0xfb46,
+  0xfb4f, 0x1109a, 0x1109b, 0x1109c, 0x1109d, 0x110ab, 0x110ac, 0x1112e, 0x11130, 0x1134b, 0x1134d,
+  0x114bb, 0x114bd, 0x114be, 0x114bf, 0x115ba, 0x115bc, 0x1d15e, 0x1d165, 0x1d1bb, 0x1d1c1, 0x2f800,
+  0x2fa1e,
+]
+
 // Runs of capitals: the first, the last, the step, and the distance to each small letter.
 pub const capital_runs: [(Int, Int, Int, Int)] = [
   (0xc0, 0xd6, 1, 32),

@@ -9,6 +9,14 @@ pub fn is_visible(c: Char) -> Bool {
 // Whether storages disagree about a character's case, or fold it together with more than one other.
 pub fn has_irregular_case(c: Char) -> Bool { not is_ascii(c) and is_in(tables.irregular_case, c) }
 
+// Whether NFC replaces a character, or may join it to the one before.
+pub fn is_changed_by_nfc(c: Char) -> Bool { not is_ascii(c) and is_in(tables.changed_by_nfc, c) }
+
+pub fn is_changed_by_nfd(c: Char) -> Bool { not is_ascii(c) and is_in(tables.changed_by_nfd, c) }
+
+// Whether normalization may swap a character with a neighbor that's reorderable too.
+pub fn is_reorderable(c: Char) -> Bool { not is_ascii(c) and is_in(tables.reorderable, c) }
+
 pub fn is_ascii(c: Char) -> Bool { Int(c) < 128 }
 
 fn is_in(set: [u32], c: Char) -> Bool { set.partition_point(edge => edge <= u32(c)) % 2 == 1 }

@@ -151,3 +151,25 @@ test "a character is never split between names" {
 test "a reserved name beyond ASCII is matched in any case" {
   expect Codec.new(Storage { reserved_names: ["ÉTÉ"] }).encode("été") == "+été"
 }
+
+test "the two ways to write an accent stay apart on a storage that takes them to be the same" {
+  composing = Codec.new(Storage { non_ascii: :normalization_ignored })
+  expect composing.encode("caf\u{e9}") == "caf\u{e9}"
+  expect composing.encode("cafe\u{301}") == "cafe%cc%81"
+
+  decomposing = Codec.new(Storage { non_ascii: :decomposed })
+  expect decomposing.encode("caf\u{e9}") == "caf%c3%a9"
+  expect decomposing.encode("cafe\u{301}") == "cafe\u{301}"
+}
+
+test "a combining mark is kept, unless it could be swapped with the one before" {
+  codec = Codec.new(Storage { non_ascii: :normalization_ignored })
+  for key in ["नमस्ते", "น้ำ", "한국어"] { expect codec.encode(key) == key }
+  expect codec.encode("x\u{305}\u{316}") == "x\u{305}%cc%96"
+  expect Codec.new(Storage { non_ascii: :exact }).encode("x\u{305}\u{316}") == "x\u{305}\u{316}"
+}
+
+test "a reserved name is matched in either normal form" {
+  storage = Storage { reserved_names: ["E\u{301}"], non_ascii: :normalization_ignored }
+  expect Codec.new(storage).encode("\u{e9}") == "+\u{e9}"
+}

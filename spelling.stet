@@ -34,18 +34,24 @@ pub fn spell(alphabet: Alphabet, key: [u8]) -> Text {
 fn symbols_of(alphabet: Alphabet, key: [u8]) -> List<Symbol> {
   var symbols = List<Symbol>(), at = 0
   while at < key.size {
-    if key.decode_char(at) is some((c, size))
-        and alphabet.symbol_for(c, is_last: at + size == key.size) is some(symbol) {
-      symbols.push(symbol)
-      at += size
-    } else {
-      // The rest of an escaped character's bytes aren't UTF-8 alone, so they're escaped in turn.
-      symbols.push(:escaped(key[at]))
-      at += 1
-    }
+    (symbol, size) = next_symbol(alphabet, key[at..], symbols.last())
+    symbols.push(symbol)
+    at += size
   }
 
   symbols
+}
+
+// Returns the symbol for the start of `rest`, and how many bytes it stands for. When a character's
+// first byte is escaped, the others aren't UTF-8 without it, so they're escaped in their turn.
+fn next_symbol(alphabet: Alphabet, rest: [u8], previous: Symbol?) -> (Symbol, Size) {
+  require not rest.is_empty()
+
+  escape = (Symbol.escaped(rest[0]), 1)
+  (c, size) = rest.decode_char(0) else return escape
+  if previous is some(:plain(before)) and alphabet.may_reorder(before, c) { return escape }
+  symbol = alphabet.symbol_for(c, is_last: size == rest.size) else return escape
+  (symbol, size)
 }
 
 // Counts, from each symbol on, the capitals that come before the next small letter.

@@ -17,7 +17,7 @@ pub data Storage {
   // How names that differ in case are treated. Reserved names are compared in the same way.
   case: Case = :ignored,
   // How characters beyond ASCII are treated.
-  non_ascii: NonAscii = :exact,
+  non_ascii: NonAscii = :normalization_ignored,
   // The limit on each name, in bytes of UTF-8. If the storage counts characters or UTF-16 units,
   // give the same number, since a name never has more of those than it has bytes.
   max_name_bytes: Int = 255,
@@ -34,6 +34,11 @@ pub type Case =
 pub type NonAscii =
   // They're stored and compared as they are, apart from their case.
   | exact
+  // A name is listed as it was written or in NFC, and is the same as any that's canonically
+  // equivalent, as on APFS. So é is the same as an e followed by a combining accent.
+  | normalization_ignored
+  // Names are turned into NFD, as on HFS+.
+  | decomposed
   // Names have to be ASCII.
   | forbidden
 
@@ -51,10 +56,19 @@ internal fn Storage.with_names_as_written(self) -> Storage {
 }
 
 fn Storage.as_written(self, name: Str) -> Text {
+  normal = @normalized(name)
   match @case {
-    :sensitive => name
-    :ignored => folded(name)
-    :uppercased => folded(name).upper_ascii()
+    :sensitive => normal
+    :ignored => @normalized(folded(normal))
+    :uppercased => @normalized(folded(normal)).upper_ascii()
+  }
+}
+
+fn Storage.normalized(self, name: Str) -> Text {
+  match @non_ascii {
+    :exact | :forbidden => name
+    :normalization_ignored => unicode.nfc(name)
+    :decomposed => unicode.nfd(name)
   }
 }
 

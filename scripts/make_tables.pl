@@ -46,6 +46,12 @@ print_set('Letters, marks, numbers, punctuation and symbols, apart from invisibl
   'visible', @visible);
 print_set('Characters such as U+00DF (sharp s), whose cases are not a simple pair.',
   'irregular_case', grep { !is_small_form($_) && !is_capital($_) } @visible);
+print_set('Marks that normalization may put in another order.',
+  'reorderable', grep { /\P{Canonical_Combining_Class=0}/ } @visible);
+print_set('Characters that NFC replaces, or may join to the one before.',
+  'changed_by_nfc', grep { /\P{NFC_Quick_Check=Yes}/ } @visible);
+print_set('Characters that NFD replaces.',
+  'changed_by_nfd', grep { /\P{NFD_Quick_Check=Yes}/ } @visible);
 
 my @runs;
 for my $capital (grep { is_capital($_) } @visible) {

@@ -1,5 +1,5 @@
 // Tries every character against the unicode library, which shares no data with the package.
-import keynames { Codec, Storage }
+import keynames { Codec, NonAscii, Storage }
 import unicode
 
 fn all_characters() -> List<Char> {
@@ -36,5 +36,39 @@ test "where case is ignored, no way of folding it changes or joins the character
     expect unicode.lower(text) == text
     expect unicode.upper(text) == "{unicode.upper_char(c)}"
     expect unicode.lower_char(unicode.upper_char(c)) == c
+  }
+}
+
+// The characters that NFC may join to the one before are those that some decomposition ends with.
+test "where normalization is ignored, no character that's written is replaced or joined" {
+  written = written_characters(Storage { case: :sensitive, non_ascii: :normalization_ignored })
+  for c in written { expect unicode.nfc("{c}") == "{c}" }
+  for c in all_characters() {
+    parts = unicode.nfd("{c}").char_list()
+    if parts.size > 1 and unicode.nfc("{c}") == "{c}" {
+      expect not written.has(parts[parts.size - 1])
+    }
+  }
+}
+
+test "where names are decomposed, no character that's written is replaced" {
+  for c in written_characters(Storage { case: :sensitive, non_ascii: :decomposed }) {
+    expect unicode.nfd("{c}") == "{c}"
+  }
+}
+
+// U+035D belongs after nearly every other mark, and U+0334 before them all.
+test "no two marks are written in an order that normalization would change" {
+  non_ascii: NonAscii = each(:normalization_ignored, :decomposed)
+  codec = Codec.new(Storage { case: :sensitive, non_ascii })
+  for c in written_characters(Storage { case: :sensitive, non_ascii: :exact }) {
+    path = codec.encode("\u{35d}{c} {c}\u{334}")
+    expect path == if non_ascii is :decomposed { unicode.nfd(path) } else { unicode.nfc(path) }
+  }
+}
+
+test "folding a written character's parts doesn't change them either" {
+  for c in written_characters(Storage { case: :ignored, non_ascii: :normalization_ignored }) {
+    expect unicode.fold_full(unicode.nfd("{c}")) == unicode.nfd("{c}")
   }
 }

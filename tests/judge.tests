@@ -5,16 +5,30 @@ import unicode
 
 // Two paths are the same to the storage if this gives the same for both.
 pub fn compared(storage: Storage, path: Str) -> Text {
-  if storage.case is :sensitive { path } else { unicode.fold_full(unicode.upper(path)) }
+  normal = decomposed(storage, path)
+  if storage.case is :sensitive { return normal }
+  decomposed(storage, unicode.fold_full(unicode.upper(normal)))
+}
+
+fn decomposed(storage: Storage, path: Str) -> Text {
+  if storage.non_ascii is :normalization_ignored | :decomposed { unicode.nfd(path) } else { path }
 }
 
 // Whether a listing is sure to show the path just as it was written.
 fn is_listed_unchanged(storage: Storage, path: Str) -> Bool {
-  match storage.case {
+  keeps_case = match storage.case {
     :sensitive => true
     :ignored => unicode.lower(path) == path
     :uppercased => unicode.upper(path) == path
   }
+
+  keeps_form = match storage.non_ascii {
+    :exact | :forbidden => true
+    :normalization_ignored => unicode.nfc(path) == path
+    :decomposed => unicode.nfd(path) == path
+  }
+
+  keeps_case and keeps_form
 }
 
 pub fn is_legal(storage: Storage, path: Str) -> Bool {

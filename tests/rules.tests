@@ -4,8 +4,37 @@ import ./judge { Drive }
 
 // Keys and descriptions are made of these few pieces, so that they often meet.
 const pieces: List<Text> = [
-  "a", "A", "z", "ZZ", "1", ".", " ", "/", "%", "+", "^", "=", ":", "-", "nul", "Nul", "\0", "é",
-  "É", "ß", "ss", "ſ", "東", "🗼",
+  "a",
+  "A",
+  "z",
+  "ZZ",
+  "1",
+  ".",
+  " ",
+  "/",
+  "%",
+  "+",
+  "^",
+  "=",
+  ":",
+  "-",
+  "nul",
+  "Nul",
+  "\0",
+  "é",
+  "É",
+  "ß",
+  "ss",
+  "ſ",
+  "東",
+  "🗼",
+  "e",
+  "\u{301}",
+  "\u{305}",
+  "\u{316}",
+  "\u{338}",
+  "\u{345}",
+  "\u{1fb3}",
 ]
 
 type Word = List<u8> where it.size <= 60
@@ -86,6 +115,12 @@ const cramped = Storage {
 test "so can all short keys at once" {
   storage = Storage { ..cramped, case: each(Case.all), max_name_bytes: each(3, 4, 6) }
   check_keys(storage, all_texts(pieces, 3).map(text => copy text.bytes))
+}
+
+test "so can all short runs of letters and accents" {
+  storage = Storage { case: each(Case.all), non_ascii: each(NonAscii.all) }
+  parts: List<Text> = ["e", "E", "é", "É", "=", "\u{301}", "\u{305}", "\u{316}", "\u{338}"]
+  check_keys(storage, all_texts(parts, 4).map(text => copy text.bytes))
 }
 
 test "no two short paths are taken for the same key" {
