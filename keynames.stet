@@ -14,6 +14,51 @@ pub type Storage = description.Storage
 pub type Case = description.Case
 pub type Unusable = description.Unusable
 
+// The descriptions below are part of the format of the files that were named with them, so a
+// correction needs a new name.
+
+// ext4, XFS and Btrfs, as they're usually set up.
+pub const linux: description.Storage = Storage {
+  case: :sensitive,
+  non_ascii: :exact,
+  max_name_bytes: 255,
+}
+
+// APFS. Finder shows a colon as a slash, and leaves files of its own that start with a dot.
+pub const macos: description.Storage = Storage {
+  forbidden: ":",
+  forbidden_first: ".",
+  case: :ignored,
+  non_ascii: :normalization_ignored,
+  max_name_bytes: 255,
+}
+
+// NTFS, exFAT and FAT with long names. A tilde is legal, but `progra~1` may be the short alias of
+// another key's file. Names that start with $ belong to NTFS at the top of a drive.
+pub const windows: description.Storage = Storage {
+  forbidden: `<>:"\|?*~`,
+  forbidden_first: " $",
+  forbidden_last: " .",
+  reserved_names: ["desktop.ini", "thumbs.db"],
+  reserved_stems: windows_devices(),
+  case: :ignored,
+  non_ascii: :exact,
+  max_name_bytes: 255,
+}
+
+// For files that move among all three. A name that starts with a dash would look like an option.
+pub const portable: description.Storage = Storage {
+  ..windows,
+  forbidden_first: " $.-",
+  non_ascii: :normalization_ignored,
+}
+
+fn windows_devices() -> List<Text> {
+  var devices: List<Text> = ["con", "conin$", "conout$", "prn", "aux", "nul", "clock$"]
+  for digit in "0123456789¹²³".chars { devices += ["com{digit}", "lpt{digit}"] }
+  devices
+}
+
 // Converts between keys and paths for one storage system.
 pub type Codec { alphabet: Alphabet }
 
