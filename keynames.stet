@@ -18,14 +18,10 @@ pub type Unusable = description.Unusable
 // correction needs a new name.
 
 // ext4, XFS and Btrfs, as they're usually set up.
-pub const linux: description.Storage = Storage {
-  case: :sensitive,
-  non_ascii: :exact,
-  max_name_bytes: 255,
-}
+pub const linux: Storage = Storage { case: :sensitive, non_ascii: :exact, max_name_bytes: 255 }
 
 // APFS. Finder shows a colon as a slash, and leaves files of its own that start with a dot.
-pub const macos: description.Storage = Storage {
+pub const macos: Storage = Storage {
   forbidden: ":",
   forbidden_first: ".",
   case: :ignored,
@@ -35,7 +31,7 @@ pub const macos: description.Storage = Storage {
 
 // NTFS, exFAT and FAT with long names. A tilde is legal, but `progra~1` may be the short alias of
 // another key's file. Names that start with $ belong to NTFS at the top of a drive.
-pub const windows: description.Storage = Storage {
+pub const windows: Storage = Storage {
   forbidden: `<>:"\|?*~`,
   forbidden_first: " $",
   forbidden_last: " .",
@@ -47,7 +43,7 @@ pub const windows: description.Storage = Storage {
 }
 
 // For files that move among all three. A name that starts with a dash would look like an option.
-pub const portable: description.Storage = Storage {
+pub const portable: Storage = Storage {
   ..windows,
   forbidden_first: " $.-",
   non_ascii: :normalization_ignored,
@@ -79,4 +75,24 @@ pub fn Codec.decode(self, path: [u8]) -> List<u8>? {
 
   // Many spellings read as the same key. Accepting a second one would let a stray file pass for it.
   if @encode(key).bytes == path { key } else { none }
+}
+
+// Like `decode`, for a program whose keys are all text. It's also none if the key isn't UTF-8.
+pub fn Codec.decode_text(self, path: [u8]) -> Text? { (try @decode(path)).into_text() }
+
+// A file that holds a key.
+pub data Entry { path: Text, key: List<u8> }
+
+// Each path of a listing is in one of these lists, in the order that it was given.
+pub data Listing { entries: List<Entry>, strays: List<Text> }
+
+// Sorts files into those that hold keys and those that `encode` couldn't have named. Give it the
+// paths of files only, in the form that `encode` returns. A folder's own path would be a stray.
+pub fn Codec.decode_listing(self, paths: [Text]) -> Listing {
+  var entries = List<Entry>(), strays = List<Text>()
+  for path in paths {
+    if @decode(path) is some(key) { entries.push(Entry { path, key }) } else { strays.push(path) }
+  }
+
+  Listing { entries, strays }
 }

@@ -173,3 +173,24 @@ test "a reserved name is matched in either normal form" {
   storage = Storage { reserved_names: ["E\u{301}"], non_ascii: :normalization_ignored }
   expect Codec.new(storage).encode("\u{e9}") == "+\u{e9}"
 }
+
+test "a key can be decoded as text, if it is text" {
+  codec = Codec.new(portable)
+  expect codec.decode_text("^été") == "Été"
+  expect codec.decode_text("Été") is none
+  expect codec.decode_text("%ff") is none and codec.decode("%ff") == [0xff]
+}
+
+test "a listing is sorted into keys and strays" {
+  codec = Codec.new(Storage { ..portable, max_name_bytes: 8 })
+  listing = codec.decode_listing(["^hello,+/world", ".lock", "%ff", "Copy", "a/b", "+", "b"])
+  expect listing.strays == [".lock", "Copy", "a/b"]
+  expect listing.entries == [
+    Entry { path: "^hello,+/world", key: copy "Hello,world".bytes },
+    Entry { path: "%ff", key: [0xff] },
+    Entry { path: "+", key: [] },
+    Entry { path: "b", key: ['b'] },
+  ]
+
+  expect codec.decode_listing([]) == Listing { entries: [], strays: [] }
+}
