@@ -16,12 +16,24 @@ pub type Alphabet {
   // Says which letters are capitals. A storage that tells the cases apart doesn't need one.
   pub readonly capital_mark: Ascii?,
 }
+  claim @storage.max_name_bytes >= min_name_limit
+  claim every value in 0..16 {
+    allows(@storage, Char(hex_digit(@storage.case, u8(value))), true)
+  }
+  claim is_sound_mark(@storage, @escape_mark) and is_sound_mark(@storage, @joiner)
+  claim @escape_mark != @joiner
+  claim (@capital_mark is none) == (@storage.case is :sensitive)
+  claim if @capital_mark is some(mark) {
+    is_sound_mark(@storage, mark) and mark != @escape_mark and mark != @joiner
+  }
 
 // A piece of a key, with the character that's written for it. Letters are `plain` too, unless the
 // storage ignores case.
 pub type Symbol = plain(Char) | small(Char) | capital(Char) | escaped(u8)
 
 pub fn Alphabet.new(described: Storage) -> Alphabet fails Unusable {
+  claim if succeeds { result.storage == described.with_names_as_written() }
+
   storage = described.with_names_as_written()
   if storage.max_name_bytes < min_name_limit { fail :name_limit_too_small }
   for value in 0..16 {
@@ -41,6 +53,10 @@ pub fn Alphabet.new(described: Storage) -> Alphabet fails Unusable {
 }
 
 fn choose_mark(storage: Storage, usual: Ascii, taken: [Ascii]) -> Ascii fails Unusable {
+  require usual is '%' | '+' | '^'
+
+  claim if succeeds { is_sound_mark(storage, result) and not taken.has(result) }
+
   if can_be_mark(storage, usual) and not taken.has(usual) { return usual }
   for byte in spare_marks.bytes {
     spare = in_case(storage.case, Ascii(byte))
@@ -77,6 +93,9 @@ fn in_case(case: Case, c: Ascii) -> Ascii {
 // Returns how a key's character is written, or none if it has to be escaped. The key's last
 // character is also the last of its file's name.
 pub fn Alphabet.symbol_for(self, c: Char, is_last: Bool) -> Symbol? {
+  claim if result is some(symbol) { @stands_for(symbol, c) and @is_writable(symbol, is_last) }
+
+  proof characters.cases_agree(c)
   letter = @letter_with_ignored_case(c) else {
     return if @can_write(c, is_last) { :plain(c) } else { none }
   }
@@ -140,4 +159,44 @@ pub fn Alphabet.may_reorder(self, first: Char, second: Char) -> Bool {
   @storage.non_ascii is :normalization_ignored | :decomposed
     and characters.is_reorderable(second)
     and characters.is_reorderable(first)
+}
+
+// The claims above are written in terms of these definitions.
+
+spec fn is_sound_mark(storage: Storage, mark: Ascii) -> Bool {
+  can_be_mark(storage, mark)
+    and is_in_written_case(storage.case, Char(mark))
+    and digit_of(mark) >= 16
+}
+
+// Where case is ignored, a letter is only ever written in one of its cases.
+pub spec fn is_in_written_case(case: Case, c: Char) -> Bool {
+  letter = characters.letter_of(c) else return true
+  match case {
+    :sensitive => true
+    :ignored => c == letter.small
+    :uppercased => c == letter.capital
+  }
+}
+
+// Whether a character may be part of a name.
+pub spec fn Alphabet.may_appear(self, c: Char, is_last: Bool) -> Bool {
+  allows(@storage, c, is_last) and is_in_written_case(@storage.case, c)
+}
+
+pub spec fn Alphabet.is_writable(self, symbol: Symbol, is_last: Bool) -> Bool {
+  match symbol {
+    :plain(c) | :small(c) | :capital(c) => @can_write(c, is_last) and @may_appear(c, is_last)
+    :escaped(_) => true
+  }
+}
+
+// Whether a symbol is read as `c`, under each shift that it may be written with.
+pub spec fn Alphabet.stands_for(self, symbol: Symbol, c: Char) -> Bool {
+  match symbol {
+    :plain(written) => @meaning(written, false) == c and @meaning(written, true) == c
+    :small(written) => @meaning(written, false) == c
+    :capital(written) => @meaning(written, true) == c and @capital_mark is not none
+    :escaped(_) => false
+  }
 }

@@ -26,15 +26,32 @@ pub data Letter { small: Char, capital: Char }
 
 // Returns the letter that `c` is one case of.
 pub fn letter_of(c: Char) -> Letter? {
-  if not is_ascii(c) { return try letters.get(c) }
+  if not is_ascii(c) { return try letters.by_case.get(c) }
   if c is not 'a'..='z' | 'A'..='Z' { return none }
   Letter { small: c.lower_ascii(), capital: c.upper_ascii() }
 }
 
-// Each letter beyond ASCII, under both of its cases.
-const letters: Map<Char, Letter> = letters_by_case()
+// Either case of a letter leads back to the same letter.
+pub proof fn cases_agree(c: Char) {
+  claim if letter_of(c) is some(letter) {
+    (c == letter.small or c == letter.capital)
+      and letter_of(letter.small) == letter
+      and letter_of(letter.capital) == letter
+  }
+}
 
-fn letters_by_case() -> Map<Char, Letter> {
+// Letters beyond ASCII, each under both of its cases.
+type Letters { by_case: Map<Char, Letter> }
+  where every c, letter in by_case {
+    (c == letter.small or c == letter.capital)
+      and not is_ascii(c)
+      and by_case.get(letter.small) == letter
+      and by_case.get(letter.capital) == letter
+  }
+
+const letters: Letters = read_letters()
+
+fn read_letters() -> Letters {
   var by_case = Map<Char, Letter>()
   for (first, last, step, to_small) in tables.capital_runs {
     for code in first..=last by step {
@@ -44,7 +61,7 @@ fn letters_by_case() -> Map<Char, Letter> {
     }
   }
 
-  by_case
+  Letters { by_case }
 }
 
 fn char_at(code: Int) -> Char {
