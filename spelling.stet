@@ -4,6 +4,9 @@
 // written in one case, and the capital mark says which were capitals: `^read^me` is ReadMe, and
 // `^^readme^.md` is README.md.
 import ./alphabet { Alphabet, Symbol }
+import ./proofs/text { char_of, encoded_again }
+
+part proofs/spelling
 
 // Locking and unlocking take three marks, so fewer capitals than this are marked one by one.
 const capitals_worth_locking = 3
@@ -12,28 +15,51 @@ const capitals_worth_locking = 3
 type Shift = off | once | locked
 
 pub fn spell(alphabet: Alphabet, key: [u8]) -> Text {
+  claim reads_as(alphabet, result, key)
+  claim is_spelling(alphabet, result) and ends_well(alphabet, result)
+
   symbols = symbols_of(alphabet, key)
   ahead = capitals_ahead(symbols)
   var spelling = "", shift = Shift.off
   for at, symbol in symbols {
+    invariant reads_to(alphabet, spelling, bytes_of_all(alphabet, symbols[..at]), shift)
+    invariant shift is :off or shift is :locked and alphabet.capital_mark is not none
+    invariant is_spelling(alphabet, spelling)
+    invariant at < symbols.size or ends_well(alphabet, spelling)
+
+    spec done = bytes_of_all(alphabet, symbols[..at])
     wanted = shift_for(symbol, shift, ahead[at])
     if alphabet.capital_mark is some(mark) {
       while shift != wanted {
+        decreases marks_between(shift, wanted)
+        invariant reads_to(alphabet, spelling, done, shift) and is_spelling(alphabet, spelling)
+
+        proof appended(alphabet, spelling, Char(mark))
         spelling.push(mark)
         shift = shift.next()
       }
     }
 
+    proof symbol_appended(alphabet, spelling, done, shift, symbol, at == symbols.size - 1)
     add_symbol(edit spelling, alphabet, symbol)
     shift = shift.after_character()
+    prove bytes_of_all(alphabet, symbols[..at + 1]) == done + bytes_of(alphabet, symbol)
   }
 
   spelling
 }
 
 fn symbols_of(alphabet: Alphabet, key: [u8]) -> List<Symbol> {
+  claim bytes_of_all(alphabet, result) == key
+  claim every i, symbol in result { is_sound(alphabet, symbol, i == result.size - 1) }
+
   var symbols = List<Symbol>(), at = 0
   while at < key.size {
+    invariant 0 <= at <= key.size and bytes_of_all(alphabet, symbols) == key[..at]
+    invariant every i, symbol in symbols {
+      is_sound(alphabet, symbol, at == key.size and i == symbols.size - 1)
+    }
+
     (symbol, size) = next_symbol(alphabet, key[at..], symbols.last())
     symbols.push(symbol)
     at += size
@@ -47,8 +73,13 @@ fn symbols_of(alphabet: Alphabet, key: [u8]) -> List<Symbol> {
 fn next_symbol(alphabet: Alphabet, rest: [u8], previous: Symbol?) -> (Symbol, Size) {
   require not rest.is_empty()
 
+  claim 1 <= result.1 <= rest.size and bytes_of(alphabet, result.0) == rest[..result.1]
+  claim is_sound(alphabet, result.0, result.1 == rest.size)
+
   escape = (Symbol.escaped(rest[0]), 1)
   (c, size) = rest.decode_char(0) else return escape
+  prove Int(c) == utf8_point(rest, 0)
+  prove utf8_of(Int(c)) == rest[..size] by { encoded_again(rest) }
   if previous is some(:plain(before)) and alphabet.may_reorder(before, c) { return escape }
   symbol = alphabet.symbol_for(c, is_last: size == rest.size) else return escape
   (symbol, size)
@@ -56,6 +87,8 @@ fn next_symbol(alphabet: Alphabet, rest: [u8], previous: Symbol?) -> (Symbol, Si
 
 // Counts, from each symbol on, the capitals that come before the next small letter.
 fn capitals_ahead(symbols: [Symbol]) -> List<Size> {
+  claim result.size == symbols.size
+
   var counts = List.filled(symbols.size, Size(0)), count: Size = 0
   for at, symbol in reverse symbols {
     match symbol {
@@ -90,6 +123,8 @@ fn Shift.after_character(self) -> Shift {
 }
 
 fn add_symbol(edit spelling: Text, alphabet: Alphabet, symbol: Symbol) {
+  claim spelling == old spelling + text_of(alphabet, symbol)
+
   match symbol {
     :plain(c) | :small(c) | :capital(c) => spelling.push_char(c)
     :escaped(byte) => {
@@ -102,8 +137,13 @@ fn add_symbol(edit spelling: Text, alphabet: Alphabet, symbol: Symbol) {
 
 // Undoes `spell`. It also reads some text that `spell` never writes, such as a needless escape.
 pub fn read(alphabet: Alphabet, spelling: Str) -> List<u8>? {
+  claim if reading_of(alphabet, utf8_chars(spelling)) is some(reading) { result == reading.key }
+
   var reader = Reader {}
   for c in spelling.chars {
+    invariant continued(alphabet, reader.reading(), utf8_chars(_rest))
+      == reading_of(alphabet, utf8_chars(spelling))
+
     if not reader.take_in(alphabet, c) { return none }
   }
 
@@ -117,6 +157,12 @@ type Reader { key: List<u8> = [], expected: Expected = :character, shift: Shift 
 
 // Returns false if the character can't come next.
 fn Reader.take_in(edit self, alphabet: Alphabet, c: Char) -> Bool {
+  claim if after(alphabet, (old self).reading(), c) is some(next) {
+    result and @reading() == next
+  } else {
+    not result
+  }
+
   match @expected {
     :character if c == Char(alphabet.escape_mark) => @expected = :high_digit
     :character if alphabet.is_capital_mark(c) => @shift = @shift.next()
@@ -132,4 +178,24 @@ fn Reader.take_in(edit self, alphabet: Alphabet, c: Char) -> Bool {
   }
 
   true
+}
+
+// The claims above are written in terms of these definitions, and those in proofs/spelling.stet.
+
+// Whether `read` gives `key`.
+pub spec fn reads_as(alphabet: Alphabet, spelling: [u8], key: [u8]) -> Bool {
+  reading_of(alphabet, utf8_chars(spelling)) is some(reading) and reading.key == key
+}
+
+// Whether each character may be part of a name, and none is the joiner.
+pub spec fn is_spelling(alphabet: Alphabet, spelling: [u8]) -> Bool {
+  every code in utf8_chars(spelling) {
+    alphabet.may_appear(char_of(code), false) and code != Int(alphabet.joiner)
+  }
+}
+
+// Whether the last character, if there is one, may end a name.
+pub spec fn ends_well(alphabet: Alphabet, text: [u8]) -> Bool {
+  code = utf8_chars(text).last() else return true
+  alphabet.may_appear(char_of(code), true)
 }
