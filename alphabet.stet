@@ -1,8 +1,9 @@
 // Decides which characters are written to a storage system, and which of them serve as marks.
 import ./characters
-import ./storage { Case, Storage, Unusable, min_name_limit }
+import ./storage { Case, Storage, Unusable, has_char, min_name_limit }
 
-// These stand in, in this order, for a usual mark that the storage forbids. None is a hex digit.
+// These stand in, in this order, for a usual mark that the storage forbids. None may be a hex
+// digit, a dot or a space.
 const spare_marks: Str = "=_-!@,#$&;zqjxkvwy"
 
 pub type Alphabet {
@@ -69,7 +70,7 @@ fn choose_mark(storage: Storage, usual: Ascii, taken: [Ascii]) -> Ascii fails Un
 // A mark has to be legal anywhere in a name, and no name that starts with it may be reserved.
 fn can_be_mark(storage: Storage, mark: Ascii) -> Bool {
   allows(storage, Char(mark), is_last: true)
-    and not storage.forbidden_first.chars.has(Char(mark))
+    and not has_char(storage.forbidden_first, Char(mark))
     and not storage.reserved_names.any(name => name.get(0) == mark)
     and not storage.reserved_stems.any(stem => stem.get(0) == mark)
 }
@@ -130,8 +131,8 @@ fn allows(storage: Storage, c: Char, is_last: Bool) -> Bool {
   characters.is_visible(c)
     and c != '/'
     and (characters.is_ascii(c) or allows_non_ascii(storage, c))
-    and not storage.forbidden.chars.has(c)
-    and not (is_last and storage.forbidden_last.chars.has(c))
+    and not has_char(storage.forbidden, c)
+    and not (is_last and has_char(storage.forbidden_last, c))
 }
 
 // Only characters that the storage's own conversions leave alone are written. So two different
@@ -167,6 +168,7 @@ spec fn is_sound_mark(storage: Storage, mark: Ascii) -> Bool {
   can_be_mark(storage, mark)
     and is_in_written_case(storage.case, Char(mark))
     and digit_of(mark) >= 16
+    and mark is not '.' | ' '
 }
 
 // Where case is ignored, a letter is only ever written in one of its cases.

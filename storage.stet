@@ -77,15 +77,31 @@ fn folded(name: Str) -> Text { unicode.fold_full(unicode.upper(name)) }
 
 // Whether a name is reserved or has a forbidden first character. A mark in front mends either.
 internal fn Storage.refuses_start(self, name: Str) -> Bool {
+  claim result == @has_refused_start(name)
+
   first = name.chars.first() else return true
-  @forbidden_first.chars.has(first)
+  has_char(@forbidden_first, first)
     or name == "."
     or name == ".."
     or @reserved_names.any(reserved => reserved == name)
     or @reserved_stems.any(stem => has_stem(name, stem))
 }
 
+internal fn has_char(text: Str, c: Char) -> Bool {
+  claim result == utf8_chars(text).has(Int(c))
+
+  for each in text.chars {
+    invariant utf8_chars(text).has(Int(c)) == utf8_chars(_rest).has(Int(c))
+
+    if each == c { return true }
+  }
+
+  false
+}
+
 fn has_stem(name: Str, stem: Str) -> Bool {
+  claim result == is_stem_of(stem, name)
+
   after = name.strip_prefix(stem) else return false
   extension = after.trim_start_chars(" ")
   extension.is_empty() or extension[0] == '.'
@@ -102,4 +118,22 @@ Unusable is Shown {
       :too_few_characters => "the storage allows too few characters to spare some as marks"
     }
   }
+}
+
+// The claims above are written in terms of these definitions.
+
+internal spec fn Storage.has_refused_start(self, name: [u8]) -> Bool {
+  first = utf8_chars(name).first() else return true
+  utf8_chars(@forbidden_first).has(first)
+    or name == "."
+    or name == ".."
+    or (any reserved in @reserved_names { reserved == name })
+    or any stem in @reserved_stems { is_stem_of(stem, name) }
+}
+
+// Whether a name is the stem, any number of spaces, and then nothing or an extension.
+internal spec fn is_stem_of(stem: [u8], name: [u8]) -> Bool {
+  if not name.starts_with(stem) { return false }
+  extension = name[stem.size..].trim_start_chars(" ")
+  extension.size == 0 or extension[0] == '.'
 }

@@ -1,0 +1,128 @@
+// Why each name is legal, and why the names together hold the whole spelling.
+part of layout
+
+// Whether a name holds the first `used` bytes of `rest`, and is a folder's unless that's all of
+// them.
+spec fn holds_start(alphabet: Alphabet, name: [u8], rest: [u8], used: Int) -> Bool {
+  rest.is_boundary(used)
+    and stripped(alphabet, name) == rest[..used]
+    and if used < rest.size {
+      used >= 1 and is_folder_name(alphabet, name)
+    } else {
+      name.size == 0
+        or name == [alphabet.joiner] and used == 0
+        or name[name.size - 1] != alphabet.joiner
+    }
+}
+
+// Whether these are the names of a path that's empty, or ends with a folder and its slash.
+spec fn is_open_folder(alphabet: Alphabet, names: [[u8]]) -> Bool {
+  names.size >= 1 and names[names.size - 1].size == 0 and every i in 0..names.size - 1 {
+    is_legal_name(alphabet, names[i]) and is_folder_name(alphabet, names[i])
+  }
+}
+
+proof fn nothing_to_strip(alphabet: Alphabet, spelling: [u8]) {
+  require is_utf8(spelling), is_spelling(alphabet, spelling)
+
+  claim not spelling.has('/') and not spelling.has(alphabet.joiner)
+  claim stripped(alphabet, spelling) == spelling
+
+  ascii_is_a_char(spelling, '/')
+  ascii_is_a_char(spelling, alphabet.joiner)
+}
+
+proof fn spelling_cut(alphabet: Alphabet, spelling: [u8], at: Int) {
+  require is_utf8(spelling), spelling.is_boundary(at)
+  require is_spelling(alphabet, spelling), ends_well(alphabet, spelling)
+
+  claim is_utf8(spelling[..at]) and is_spelling(alphabet, spelling[..at])
+  claim is_spelling(alphabet, spelling[at..]) and ends_well(alphabet, spelling[at..])
+
+  utf8_chars_cut(spelling, at)
+}
+
+proof fn first_char_fits(alphabet: Alphabet, spelling: [u8]) {
+  require is_utf8(spelling), is_spelling(alphabet, spelling), spelling.size > 0
+
+  claim utf8_width(spelling[0]) + 2 <= alphabet.storage.max_name_bytes
+  claim spelling.is_boundary(utf8_width(spelling[0]))
+
+  utf8_rest(spelling)
+  prove utf8_chars(spelling)[0] == utf8_point(spelling, 0)
+  prove char_of(utf8_point(spelling, 0)).utf8_size() == utf8_width(spelling[0])
+}
+
+proof fn joiner_behind(alphabet: Alphabet, part: [u8]) {
+  require is_utf8(part), is_spelling(alphabet, part)
+
+  claim has_legal_characters(alphabet, part + [alphabet.joiner])
+  claim stripped(alphabet, part + [alphabet.joiner]) == part
+
+  nothing_to_strip(alphabet, part)
+  utf8_push(part, Int(alphabet.joiner))
+}
+
+proof fn joiner_in_front(alphabet: Alphabet, name: [u8], rest: [u8], used: Int) {
+  require has_legal_characters(alphabet, name), holds_start(alphabet, name, rest, used)
+  require name != [alphabet.joiner]
+
+  spec longer = [alphabet.joiner] + name
+  claim has_legal_characters(alphabet, longer) and holds_start(alphabet, longer, rest, used)
+  claim not alphabet.storage.has_refused_start(longer)
+
+  utf8_one(Int(alphabet.joiner))
+  utf8_join([alphabet.joiner], name)
+  utf8_chars_join([alphabet.joiner], name)
+  joiner_starts_well(alphabet, longer)
+}
+
+proof fn joiner_starts_well(alphabet: Alphabet, name: [u8]) {
+  require name.size > 0, name[0] == alphabet.joiner
+
+  claim not alphabet.storage.has_refused_start(name)
+
+  prove utf8_chars(name)[0] == Int(alphabet.joiner)
+  prove char_of(Int(alphabet.joiner)) == Char(alphabet.joiner)
+  prove name.trim_start_chars(" ") == name
+  prove every stem in alphabet.storage.reserved_stems { not is_stem_of(stem, name) } by {
+    cases stem.size == 0
+  }
+
+  prove name != "." and name != ".."
+  prove every reserved in alphabet.storage.reserved_names { reserved != name }
+}
+
+proof fn name_added(alphabet: Alphabet, path: [u8], name: [u8]) {
+  require is_open_folder(alphabet, path.parts('/')), is_legal_name(alphabet, name)
+
+  claim stripped(alphabet, path + name) == stripped(alphabet, path) + stripped(alphabet, name)
+  claim stripped(alphabet, path + name + "/") == stripped(alphabet, path + name)
+  claim if is_folder_name(alphabet, name) {
+    is_open_folder(alphabet, (path + name + "/").parts('/'))
+  } else {
+    is_file_path(alphabet, (path + name).parts('/'))
+  }
+
+  last_part_filled(path, name)
+  parts_join(path + name, '/', [])
+}
+
+proof fn last_part_filled(path: [u8], name: [u8]) {
+  spec names = path.parts('/')
+
+  require not name.has('/')
+
+  claim (path + name).parts('/') == names[..names.size - 1] + [names[names.size - 1] + name]
+
+  decreases path.size
+
+  end = path.find_or_end('/')
+  if end < path.size {
+    last_part_filled(path[end + 1..], name)
+    parts_join(path[..end], '/', path[end + 1..] + name)
+    prove path + name == path[..end] + ['/'] + (path[end + 1..] + name)
+  } else {
+    parts_one(path + name, '/')
+  }
+}
