@@ -64,3 +64,16 @@ These are the paths under `portable`.
 | the empty key | `+` | |
 
 If the storage forbids `%`, `^` or `+`, another character takes its place.
+
+## What's proved
+For every description that `Codec.new` accepts, and every key (proved.stet):
+- A key's path decodes to exactly that key.
+- No name in a path is empty, `.`, `..` or too long, has a forbidden character, or starts or ends with one that's forbidden there. None is reserved, once the reserved names are put in the storage's case and normal form. Putting them in that form is only tested.
+- Two keys never have the same path, and one key's file is never another's folder. Where the storage ignores case, both hold with the case of ASCII letters ignored.
+- No two paths decode to the same key. This is checked on every call: `decode` encodes the key again and compares.
+
+## What's only tested
+- That paths stay distinct under Unicode's case folding and normalization, and are listed unchanged. Every character is tried against Unicode 17, and generated keys are stored on a model of the storage.
+- The spellings in the table above, how few marks capitals take, and which descriptions are refused.
+- That `decode_listing` and `decode_text` agree with `decode`.
+- The four ready-made descriptions. They follow each system's documented rules, and paths have only been tried on a real Linux file system.

@@ -34,6 +34,7 @@ pub type Symbol = plain(Char) | small(Char) | capital(Char) | escaped(u8)
 
 pub fn Alphabet.new(described: Storage) -> Alphabet fails Unusable {
   claim if succeeds { result.storage == described.with_names_as_written() }
+  claim if succeeds { result.storage.case == described.case }
 
   storage = described.with_names_as_written()
   if storage.max_name_bytes < min_name_limit { fail :name_limit_too_small }

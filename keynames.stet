@@ -56,21 +56,28 @@ fn windows_devices() -> List<Text> {
 }
 
 // Converts between keys and paths for one storage system.
-pub type Codec { alphabet: Alphabet }
+pub type Codec { internal alphabet: Alphabet }
 
 // Fails if the storage allows too little to spell every key.
 pub fn Codec.new(storage: Storage) -> Codec fails Unusable {
+  claim if succeeds { result.alphabet.storage == storage.with_names_as_written() }
+  claim if succeeds { result.alphabet.storage.case == storage.case }
+
   Codec { alphabet: Alphabet.new(storage) }
 }
 
 // Returns the path of a key's file, which is relative and has "/" between its names. The key may be
 // any text or bytes.
 pub fn Codec.encode(self, key: [u8]) -> Text {
+  claim @spells(result, key) and layout.is_file_path(@alphabet, result.parts('/'))
+
   layout.lay_out(@alphabet, spelling.spell(@alphabet, key))
 }
 
 // Returns the key that `encode` gives this path to, or none if there's no such key.
 pub fn Codec.decode(self, path: [u8]) -> List<u8>? {
+  claim if result is some(key) { @encode(key) == path }
+
   key = try spelling.read(@alphabet, try layout.spelling_of(@alphabet, path))
 
   // Many spellings read as the same key. Accepting a second one would let a stray file pass for it.
@@ -95,4 +102,12 @@ pub fn Codec.decode_listing(self, paths: [Text]) -> Listing {
   }
 
   Listing { entries, strays }
+}
+
+// Whether a path is a spelling of the key, once its slashes and joiners are left out.
+internal spec fn Codec.spells(self, path: [u8], key: [u8]) -> Bool {
+  text = layout.stripped(@alphabet, path)
+  is_utf8(text)
+    and spelling.is_spelling(@alphabet, text)
+    and spelling.reads_as(@alphabet, text, key)
 }

@@ -1,0 +1,81 @@
+// The package's rules, each proved for every storage and every key. This file has no "pub module"
+// line, so the package's users can't import it.
+import ./keynames { Case, Codec, Storage }
+import ./layout
+import ./proofs/text { ascii_is_a_char, char_of }
+import ./storage { is_stem_of }
+
+part proofs/rules
+
+pub fn every_key_comes_back(codec: Codec, key: [u8]) -> Bool {
+  claim result
+
+  codec.decode(codec.encode(key)) is some(decoded) and decoded == key
+}
+
+pub fn a_key_has_one_spelling(codec: Codec, path: [u8], other: [u8]) -> Bool {
+  claim result
+
+  key = codec.decode(path) else return true
+  codec.decode(other) != key or path == other
+}
+
+// What a storage compares, as far as ASCII goes. tests/every_character.tests covers the rest.
+spec fn compared(case: Case, path: [u8]) -> List<u8> {
+  if case is :sensitive { path } else { path.lower_ascii() }
+}
+
+pub fn keys_never_collide(storage: Storage, key: [u8], other_key: [u8]) -> ProofOnly<Bool> {
+  claim if succeeds { result }
+
+  codec = Codec.new(storage)
+  path = codec.encode(key)
+  other = codec.encode(other_key)
+  proof in_one_case(codec, path, key)
+  proof in_one_case(codec, other, other_key)
+  proof compared_exactly(storage.case, path, other)
+  proof_only(key == other_key or compared(storage.case, path) != compared(storage.case, other))
+}
+
+pub fn no_file_is_a_folder(storage: Storage, key: [u8], other_key: [u8]) -> ProofOnly<Bool> {
+  claim if succeeds { result }
+
+  codec = Codec.new(storage)
+  file = codec.encode(key)
+  other = codec.encode(other_key)
+  proof in_one_case(codec, file, key)
+  proof in_one_case(codec, other, other_key)
+  proof compared_exactly(storage.case, file, other)
+  proof never_inside(codec, file, other)
+  proof_only(not compared(storage.case, other).starts_with(compared(storage.case, file) + "/"))
+}
+
+pub fn every_name_is_legal(storage: Storage, key: [u8]) -> ProofOnly<Bool> {
+  claim if succeeds { result }
+
+  codec = Codec.new(storage)
+  path = codec.encode(key)
+  prove every name in path.parts('/') { is_legal(storage, name) } by {
+    legal_as_described(storage, codec, name)
+  }
+
+  proof_only(every name in path.parts('/') { is_legal(storage, name) })
+}
+
+// Reserved names are first put in the case and the normal form that names are written in.
+spec fn is_legal(storage: Storage, name: [u8]) -> Bool {
+  codes = utf8_chars(name)
+  written = storage.with_names_as_written()
+  is_utf8(name)
+    and 1 <= name.size <= storage.max_name_bytes
+    and codes.size >= 1
+    and name != "."
+    and name != ".."
+    and (every code in codes { code >= 0x20 and code != 0x7f })
+    and (every code in codes { code < 128 or storage.non_ascii is not :forbidden })
+    and (every code in codes { not utf8_chars(storage.forbidden).has(code) })
+    and not utf8_chars(storage.forbidden_first).has(codes[0])
+    and not utf8_chars(storage.forbidden_last).has(codes[codes.size - 1])
+    and (every reserved in written.reserved_names { reserved != name })
+    and every stem in written.reserved_stems { not is_stem_of(stem, name) }
+}
