@@ -71,6 +71,7 @@ For every description that `Codec.new` accepts, and every key (proved.stet):
 - No name in a path is empty, `.`, `..` or too long, has a forbidden character, or starts or ends with one that's forbidden there. None is reserved, once the reserved names are put in the storage's case and normal form. Putting them in that form is only tested.
 - Two keys never have the same path, and one key's file is never another's folder. Where the storage ignores case, both hold with the case of ASCII letters ignored.
 - No two paths decode to the same key. This is checked on every call: `decode` encodes the key again and compares.
+- `encode` and `decode` always finish, and the package's own code can't panic, short of running out of memory.
 
 ## What's only tested
 - That paths stay distinct under Unicode's case folding and normalization, and are listed unchanged. Every character is tried against Unicode 17, and generated keys are stored on a model of the storage.

@@ -26,7 +26,7 @@ pub data Letter { small: Char, capital: Char }
 
 // Returns the letter that `c` is one case of.
 pub fn letter_of(c: Char) -> Letter? {
-  if not is_ascii(c) { return try letters.by_case.get(c) }
+  if not is_ascii(c) { return try letters.get(c) }
   if c is not 'a'..='z' | 'A'..='Z' { return none }
   Letter { small: c.lower_ascii(), capital: c.upper_ascii() }
 }
@@ -41,29 +41,30 @@ pub proof fn cases_agree(c: Char) {
 }
 
 // Letters beyond ASCII, each under both of its cases.
-type Letters { by_case: Map<Char, Letter> }
-  where every c, letter in by_case {
+type Letters = Map<Char, Letter> where is_paired(it)
+
+fn is_paired(by_case: Map<Char, Letter>) -> Bool {
+  by_case.all((c, letter) => {
     (c == letter.small or c == letter.capital)
       and not is_ascii(c)
       and by_case.get(letter.small) == letter
       and by_case.get(letter.capital) == letter
-  }
+  })
+}
 
-const letters: Letters = read_letters()
+const letters: Letters = read_letters() else panic("capital_runs has to pair characters one to one")
 
-fn read_letters() -> Letters {
+fn read_letters() -> Letters? {
   var by_case = Map<Char, Letter>()
   for (first, last, step, to_small) in tables.capital_runs {
     for code in first..=last by step {
-      letter = Letter { small: char_at(code + to_small), capital: char_at(code) }
+      letter = Letter { small: try char_at(code + to_small), capital: try char_at(code) }
       by_case[letter.small] = letter
       by_case[letter.capital] = letter
     }
   }
 
-  Letters { by_case }
+  Letters.of(by_case)
 }
 
-fn char_at(code: Int) -> Char {
-  Char.of(u32(code)) else panic("the tables hold only characters")
-}
+fn char_at(code: Int) -> Char? { Char.of(try u32.of(code)) }

@@ -3,6 +3,9 @@
 
 pub module
 
+// Keys and listings come from outside, so no input may cause a panic.
+must only panic explicitly
+
 import ./alphabet { Alphabet }
 import ./layout
 import ./spelling
@@ -70,6 +73,7 @@ pub fn Codec.new(storage: Storage) -> Codec fails Unusable {
 // any text or bytes.
 pub fn Codec.encode(self, key: [u8]) -> Text {
   claim @spells(result, key) and layout.is_file_path(@alphabet, result.parts('/'))
+  claim terminates
 
   layout.lay_out(@alphabet, spelling.spell(@alphabet, key))
 }
@@ -77,6 +81,7 @@ pub fn Codec.encode(self, key: [u8]) -> Text {
 // Returns the key that `encode` gives this path to, or none if there's no such key.
 pub fn Codec.decode(self, path: [u8]) -> List<u8>? {
   claim if result is some(key) { @encode(key) == path }
+  claim terminates
 
   key = try spelling.read(@alphabet, try layout.spelling_of(@alphabet, path))
 

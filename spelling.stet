@@ -151,7 +151,9 @@ pub fn read(alphabet: Alphabet, spelling: Str) -> List<u8>? {
 }
 
 // What the next character is: any character, or one of an escape's digits.
-type Expected = character | high_digit | low_digit(u8)
+type Expected = character | high_digit | low_digit(Digit)
+
+type Digit = u8 where it < 16
 
 type Reader { key: List<u8> = [], expected: Expected = :character, shift: Shift = :off }
 
