@@ -136,14 +136,26 @@ proof fn symbol_appended(
 
   match symbol {
     :plain(c) | :small(c) | :capital(c) => appended(alphabet, spelling, c)
-    :escaped(byte) => {
-      mark = alphabet.escape_mark
-      high = alphabet.hex_digit(byte / 16)
-      low = alphabet.hex_digit(byte % 16)
-      appended(alphabet, spelling, Char(mark))
-      appended(alphabet, spelling + [mark], Char(high))
-      appended(alphabet, spelling + [mark] + [high], Char(low))
-      prove longer == spelling + [mark] + [high] + [low]
-    }
+    :escaped(byte) => escape_appended(alphabet, spelling, key, shift, byte)
   }
+}
+
+proof fn escape_appended(alphabet: Alphabet, spelling: [u8], key: [u8], shift: Shift, byte: u8) {
+  require is_utf8(spelling), reads_to(alphabet, spelling, key, shift)
+
+  spec mark = alphabet.escape_mark
+  spec high = alphabet.hex_digit(byte / 16)
+  spec low = alphabet.hex_digit(byte % 16)
+  spec longer = spelling + [mark, high, low]
+  claim reads_to(alphabet, longer, key + [byte], shift)
+  claim utf8_chars(longer) == utf8_chars(spelling) + [Int(mark), Int(high), Int(low)]
+
+  appended(alphabet, spelling, Char(mark))
+  appended(alphabet, spelling + [mark], Char(high))
+  appended(alphabet, spelling + [mark] + [high], Char(low))
+  prove longer == spelling + [mark] + [high] + [low]
+
+  // These two steps keep the search short.
+  prove Char(high).to_digit(16) == Int(byte) / 16
+  prove Char(low).to_digit(16) == Int(byte) % 16
 }
