@@ -4,9 +4,8 @@
 // joiner and a file's doesn't, so no name is used for both. The exception is the empty key's file,
 // which is a joiner alone, and so is shorter than any folder's name.
 import ./alphabet { Alphabet }
-import ./proofs/text { ascii_is_a_char, char_of }
+import ./proofs/text { char_of }
 import ./spelling { ends_well, is_spelling }
-import ./storage { is_stem_of }
 
 part proofs/layout
 
@@ -19,8 +18,9 @@ pub fn lay_out(alphabet: Alphabet, spelling: Str) -> Text {
   var path = "", rest = spelling
   loop {
     decreases rest.size
-    invariant is_spelling(alphabet, rest) and ends_well(alphabet, rest)
     invariant stripped(alphabet, path) + rest == spelling
+
+    // The names so far are all legal names of folders.
     invariant is_open_folder(alphabet, path.parts('/'))
 
     (name, used) = next_name(alphabet, rest)

@@ -2,7 +2,6 @@
 // line, so the package's users can't import it.
 import ./keynames { Case, Codec, Storage }
 import ./layout
-import ./proofs/text { ascii_is_a_char, char_of }
 import ./storage { is_stem_of }
 
 part proofs/rules
@@ -33,7 +32,6 @@ pub fn keys_never_collide(storage: Storage, key: [u8], other_key: [u8]) -> Proof
   other = codec.encode(other_key)
   proof in_one_case(codec, path, key)
   proof in_one_case(codec, other, other_key)
-  proof compared_exactly(storage.case, path, other)
   proof_only(key == other_key or compared(storage.case, path) != compared(storage.case, other))
 }
 
@@ -45,7 +43,6 @@ pub fn no_file_is_a_folder(storage: Storage, key: [u8], other_key: [u8]) -> Proo
   other = codec.encode(other_key)
   proof in_one_case(codec, file, key)
   proof in_one_case(codec, other, other_key)
-  proof compared_exactly(storage.case, file, other)
   proof never_inside(codec, file, other)
   proof_only(not compared(storage.case, other).starts_with(compared(storage.case, file) + "/"))
 }

@@ -4,7 +4,7 @@
 // written in one case, and the capital mark says which were capitals: `^read^me` is ReadMe, and
 // `^^readme^.md` is README.md.
 import ./alphabet { Alphabet, Symbol }
-import ./proofs/text { char_of, encoded_again }
+import ./proofs/text { char_of }
 
 part proofs/spelling
 
@@ -24,7 +24,6 @@ pub fn spell(alphabet: Alphabet, key: [u8]) -> Text {
   for at, symbol in symbols {
     invariant reads_to(alphabet, spelling, bytes_of_all(alphabet, symbols[..at]), shift)
     invariant shift is :off or shift is :locked and alphabet.capital_mark is not none
-    invariant is_spelling(alphabet, spelling)
     invariant at < symbols.size or ends_well(alphabet, spelling)
 
     spec done = bytes_of_all(alphabet, symbols[..at])
@@ -32,7 +31,6 @@ pub fn spell(alphabet: Alphabet, key: [u8]) -> Text {
     if alphabet.capital_mark is some(mark) {
       while shift != wanted {
         decreases marks_between(shift, wanted)
-        invariant reads_to(alphabet, spelling, done, shift) and is_spelling(alphabet, spelling)
 
         proof appended(alphabet, spelling, Char(mark))
         spelling.push(mark)
@@ -43,7 +41,6 @@ pub fn spell(alphabet: Alphabet, key: [u8]) -> Text {
     proof symbol_appended(alphabet, spelling, done, shift, symbol, at == symbols.size - 1)
     add_symbol(edit spelling, alphabet, symbol)
     shift = shift.after_character()
-    prove bytes_of_all(alphabet, symbols[..at + 1]) == done + bytes_of(alphabet, symbol)
   }
 
   spelling
@@ -55,6 +52,7 @@ fn symbols_of(alphabet: Alphabet, key: [u8]) -> List<Symbol> {
 
   var symbols = List<Symbol>(), at = 0
   while at < key.size {
+    // The symbols so far stand for the bytes that have been passed.
     invariant 0 <= at <= key.size and bytes_of_all(alphabet, symbols) == key[..at]
     invariant every i, symbol in symbols {
       is_sound(alphabet, symbol, at == key.size and i == symbols.size - 1)
@@ -79,7 +77,6 @@ fn next_symbol(alphabet: Alphabet, rest: [u8], previous: Symbol?) -> (Symbol, Si
   escape = (Symbol.escaped(rest[0]), 1)
   (c, size) = rest.decode_char(0) else return escape
   prove Int(c) == utf8_point(rest, 0)
-  prove utf8_of(Int(c)) == rest[..size] by { encoded_again(rest) }
   if previous is some(:plain(before)) and alphabet.may_reorder(before, c) { return escape }
   symbol = alphabet.symbol_for(c, is_last: size == rest.size) else return escape
   (symbol, size)

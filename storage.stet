@@ -91,8 +91,6 @@ internal fn has_char(text: Str, c: Char) -> Bool {
   claim result == utf8_chars(text).has(Int(c))
 
   for each in text.chars {
-    invariant utf8_chars(text).has(Int(c)) == utf8_chars(_rest).has(Int(c))
-
     if each == c { return true }
   }
 

@@ -27,9 +27,6 @@ proof fn nothing_to_strip(alphabet: Alphabet, spelling: [u8]) {
 
   claim not spelling.has('/') and not spelling.has(alphabet.joiner)
   claim stripped(alphabet, spelling) == spelling
-
-  ascii_is_a_char(spelling, '/')
-  ascii_is_a_char(spelling, alphabet.joiner)
 }
 
 proof fn spelling_cut(alphabet: Alphabet, spelling: [u8], at: Int) {
@@ -47,10 +44,6 @@ proof fn first_char_fits(alphabet: Alphabet, spelling: [u8]) {
 
   claim utf8_width(spelling[0]) + 2 <= alphabet.storage.max_name_bytes
   claim spelling.is_boundary(utf8_width(spelling[0]))
-
-  utf8_rest(spelling)
-  prove utf8_chars(spelling)[0] == utf8_point(spelling, 0)
-  prove char_of(utf8_point(spelling, 0)).utf8_size() == utf8_width(spelling[0])
 }
 
 proof fn joiner_behind(alphabet: Alphabet, part: [u8]) {
@@ -60,7 +53,6 @@ proof fn joiner_behind(alphabet: Alphabet, part: [u8]) {
   claim stripped(alphabet, part + [alphabet.joiner]) == part
 
   nothing_to_strip(alphabet, part)
-  utf8_push(part, Int(alphabet.joiner))
 }
 
 proof fn joiner_in_front(alphabet: Alphabet, name: [u8], rest: [u8], used: Int) {
@@ -71,9 +63,6 @@ proof fn joiner_in_front(alphabet: Alphabet, name: [u8], rest: [u8], used: Int) 
   claim has_legal_characters(alphabet, longer) and holds_start(alphabet, longer, rest, used)
   claim not alphabet.storage.has_refused_start(longer)
 
-  utf8_one(Int(alphabet.joiner))
-  utf8_join([alphabet.joiner], name)
-  utf8_chars_join([alphabet.joiner], name)
   joiner_starts_well(alphabet, longer)
 }
 
@@ -81,16 +70,6 @@ proof fn joiner_starts_well(alphabet: Alphabet, name: [u8]) {
   require name.size > 0, name[0] == alphabet.joiner
 
   claim not alphabet.storage.has_refused_start(name)
-
-  prove utf8_chars(name)[0] == Int(alphabet.joiner)
-  prove char_of(Int(alphabet.joiner)) == Char(alphabet.joiner)
-  prove name.trim_start_chars(" ") == name
-  prove every stem in alphabet.storage.reserved_stems { not is_stem_of(stem, name) } by {
-    cases stem.size == 0
-  }
-
-  prove name != "." and name != ".."
-  prove every reserved in alphabet.storage.reserved_names { reserved != name }
 }
 
 proof fn name_added(alphabet: Alphabet, path: [u8], name: [u8]) {
@@ -105,7 +84,6 @@ proof fn name_added(alphabet: Alphabet, path: [u8], name: [u8]) {
   }
 
   last_part_filled(path, name)
-  parts_join(path + name, '/', [])
 }
 
 proof fn last_part_filled(path: [u8], name: [u8]) {
@@ -121,8 +99,5 @@ proof fn last_part_filled(path: [u8], name: [u8]) {
   if end < path.size {
     last_part_filled(path[end + 1..], name)
     parts_join(path[..end], '/', path[end + 1..] + name)
-    prove path + name == path[..end] + ['/'] + (path[end + 1..] + name)
-  } else {
-    parts_one(path + name, '/')
   }
 }

@@ -25,25 +25,6 @@ proof fn byte_in_case(codec: Codec, path: [u8], key: [u8], byte: u8) {
   if byte < 128 and byte != '/' and byte != codec.alphabet.joiner {
     text = layout.stripped(codec.alphabet, path)
     prove text.has(byte)
-    ascii_is_a_char(text, byte)
-    prove char_of(Int(byte)) == Char(byte)
-    prove codec.alphabet.may_appear(Char(byte), false)
-  }
-}
-
-// Paths that are in one case are the same to the storage only if they're equal.
-proof fn compared_exactly(case: Case, path: [u8], other: [u8]) {
-  require every byte in path { is_in_case(case, byte) }
-  require every byte in other { is_in_case(case, byte) }
-
-  claim if compared(case, path) == compared(case, other) { path == other }
-  claim if compared(case, other).starts_with(compared(case, path) + "/") {
-    other.starts_with(path + "/")
-  }
-
-  if compared(case, other).starts_with(compared(case, path)) {
-    prove every i in 0..path.size { compared(case, other)[i] == compared(case, path)[i] }
-    prove every i in 0..path.size { other[i] == path[i] }
   }
 }
 
@@ -56,7 +37,6 @@ proof fn never_inside(codec: Codec, file: [u8], other: [u8]) {
   if other.starts_with(file + "/") {
     below = other[file.size + 1..]
     prove other == file + ['/'] + below
-    parts_join(file, '/', below)
     last = file.parts('/').size - 1
     prove other.parts('/')[last] == file.parts('/')[last]
   }

@@ -96,7 +96,6 @@ proof fn continued_by_one(alphabet: Alphabet, reading: Reading, codes: [Int], co
 
   if codes.size > 0 and after(alphabet, reading, char_of(codes[0])) is some(next) {
     continued_by_one(alphabet, next, codes[1..], code)
-    prove (codes + [code])[1..] == codes[1..] + [code]
   }
 }
 
@@ -153,7 +152,6 @@ proof fn escape_appended(alphabet: Alphabet, spelling: [u8], key: [u8], shift: S
   appended(alphabet, spelling, Char(mark))
   appended(alphabet, spelling + [mark], Char(high))
   appended(alphabet, spelling + [mark] + [high], Char(low))
-  prove longer == spelling + [mark] + [high] + [low]
 
   // These two steps keep the search short.
   prove Char(high).to_digit(16) == Int(byte) / 16
