@@ -77,4 +77,5 @@ For every description that `Codec.new` accepts, and every key (proved.stet):
 - That paths stay distinct under Unicode's case folding and normalization, and are listed unchanged. Every character is tried against Unicode 17, and generated keys are stored on a model of the storage.
 - The spellings in the table above, how few marks capitals take, and which descriptions are refused.
 - That `decode_listing` and `decode_text` agree with `decode`.
+- That the format stays the same from one version to the next.
 - The four ready-made descriptions. They follow each system's documented rules, and paths have only been tried on a real Linux file system.

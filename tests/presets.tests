@@ -37,3 +37,18 @@ test "portable paths can be stored together on all three systems" (texts: List<T
     for key in Set.of(texts) { expect drive.create(codec.encode(key)) }
   }
 }
+
+test "the paths that README.md shows" {
+  codec = Codec.new(portable)
+  expect codec.encode("Reports/Q3: DRAFT.txt") == "^reports%2f^^q3%3a draft^.txt"
+  expect codec.encode("notes (東京).txt") == "notes (東京).txt"
+  expect codec.encode("a/b?") == "a%2fb%3f"
+  expect codec.encode("ReadMe") == "^read^me"
+  expect codec.encode("MAX_SIZE.md") == "^^max_size^.md"
+  expect codec.encode("nul.txt") == "+nul.txt"
+  expect codec.encode("a".repeat(300)) == "a".repeat(254) + "+/" + "a".repeat(46)
+  expect codec.encode("") == "+"
+
+  storage = keynames.Storage { forbidden: "#?", reserved_names: ["index"], max_name_bytes: 143 }
+  expect Codec.new(storage).encode("index") == "+index"
+}
