@@ -12,3 +12,14 @@
 4. One key's file is never another key's folder.
 5. A file that isn't spelled exactly as the package would spell it is never taken for one of my keys.
 6. A key's path depends only on the key and my description of the storage, so files that I wrote last year still decode.
+
+## Other rules that a user would notice
+- Control characters, invisible ones, spaces other than U+0020, U+FFFD, private-use characters and any added after Unicode 9 are always escaped.
+- Where case is ignored, a letter whose cases aren't a simple pair, such as ß, ς or ı, is escaped.
+- Where normalization is ignored or changed, a character that it could replace is escaped, and so is a combining mark that it could swap with the one before.
+- A storage that lists names in capitals is given only ASCII.
+- A character is never split between names, though an escape may be. One that wouldn't fit in a name between two marks is escaped.
+- A listed name has to match byte for byte. One in another case or normal form is a stray, even if the storage would open it for the key.
+- A usual mark is replaced if the storage forbids it in any position, or reserves a name that starts with it. The first usable one of `=_-!@,#$&;zqjxkvwy` takes its place.
+- A description is refused if its limit is under 3 bytes, if it forbids a hex digit inside or at the end of a name, or if it leaves too few characters for marks.
+- `windows` and `portable` escape `~`, which could spell another file's short alias. They and `macos` also keep keys off the names that those systems give their own files, such as `desktop.ini` and `.DS_Store`.

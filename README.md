@@ -50,12 +50,14 @@ storage = keynames.Storage { forbidden: "#?", reserved_names: ["index"], max_nam
 
 **Keep the description the same for as long as you keep the files.** Under another one, they may be strays, or may read as other keys.
 
+Give the cache a folder of its own. A foreign file with an ordinary name, such as `notes.txt`, is the right spelling of the key `notes.txt`, so it isn't a stray.
+
 ## How keys are spelled
 These are the paths under `portable`.
 
 | Key | Path | Why |
 |-|-|-|
-| `notes (東京).txt` | `notes (東京).txt` | Whatever the storage can hold is kept. |
+| `notes (東京).txt` | `notes (東京).txt` | Visible characters are kept if the storage can hold them safely. |
 | `a/b?` | `a%2fb%3f` | Any other byte is `%` and two hex digits. |
 | `ReadMe` | `^read^me` | Where case is ignored, `^` marks a capital. |
 | `MAX_SIZE.md` | `^^max_size^.md` | Three or more capitals in a row start with `^^`, and end with `^` or the key. |

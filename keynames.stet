@@ -11,10 +11,9 @@ import ./layout
 import ./spelling
 import ./storage as description
 
-pub type NonAscii = description.NonAscii
-
 pub type Storage = description.Storage
 pub type Case = description.Case
+pub type NonAscii = description.NonAscii
 pub type Unusable = description.Unusable
 
 // The descriptions below are part of the format of the files that were named with them, so a
