@@ -1,17 +1,7 @@
 // Tries every character against the unicode library, which shares no data with the package.
-import codec as text_codec
 import keynames { Codec, NonAscii, Storage }
-import sha256
 import unicode
-
-fn all_characters() -> List<Char> {
-  var all = List<Char>()
-  for code in 0..0x11_0000 {
-    if Char.of(u32(code)) is some(c) { all.push(c) }
-  }
-
-  all
-}
+import ./samples { all_characters }
 
 // Every character that can appear in a path.
 fn written_characters(storage: Storage) -> Set<Char> {
@@ -73,19 +63,4 @@ test "folding a written character's parts doesn't change them either" {
   for c in written_characters(Storage { case: :ignored, non_ascii: :normalization_ignored }) {
     expect unicode.fold_full(unicode.nfd("{c}")) == unicode.nfd("{c}")
   }
-}
-
-fn fingerprint(storage: Storage) -> Text {
-  path = Codec.new(storage).encode(Text.from_chars(all_characters()))
-  text_codec.hex(sha256.sha256(path)).first_bytes(16)
-}
-
-// If one of these changes, some files that users already have will become strays.
-test "the format hasn't changed" {
-  expect fingerprint(keynames.linux) == "2f40b6652ca186ae"
-  expect fingerprint(keynames.macos) == "04a7e681f7776ac8"
-  expect fingerprint(keynames.windows) == "d58552ad1ca939e5"
-  expect fingerprint(keynames.portable) == "dd16a081793bf5a9"
-  expect fingerprint(Storage { case: :uppercased }) == "2531cb5971629b15"
-  expect fingerprint(Storage { non_ascii: :decomposed }) == "66fe0dfd1ae8eea4"
 }
