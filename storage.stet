@@ -50,17 +50,35 @@ pub const min_name_limit = 3
 internal fn Storage.with_names_as_written(self) -> Storage {
   Storage {
     ..self,
-    reserved_names: @reserved_names.map(name => @as_written(name)),
-    reserved_stems: @reserved_stems.map(stem => @as_written(stem)),
+    reserved_names: @all_as_written(@reserved_names),
+    reserved_stems: @all_as_written(@reserved_stems),
   }
 }
 
+// A storage may fold a name's case before it decomposes it, or after. That matters for a Greek iota
+// subscript, which folds to a letter that the accents around it can't move past. Both are reserved.
+fn Storage.all_as_written(self, names: [Text]) -> List<Text> {
+  var written = List<Text>()
+  for name in names {
+    usual = @as_written(@normalized(name))
+    from_parts = if @non_ascii is :normalization_ignored {
+      @as_written(unicode.nfd(name))
+    } else {
+      usual
+    }
+
+    if from_parts != usual { written.push(from_parts) }
+    written.push(usual)
+  }
+
+  written
+}
+
 fn Storage.as_written(self, name: Str) -> Text {
-  normal = @normalized(name)
   match @case {
-    :sensitive => normal
-    :ignored => @normalized(folded(normal))
-    :uppercased => @normalized(folded(normal)).upper_ascii()
+    :sensitive => @normalized(name)
+    :ignored => @normalized(folded(name))
+    :uppercased => @normalized(folded(name)).upper_ascii()
   }
 }
 

@@ -31,7 +31,9 @@ fn in_case(storage: Storage, text: Str) -> Text {
 }
 
 fn as_written(storage: Storage, names: [Text]) -> List<Text> {
-  names.map(name => recased(storage, normal(storage, name)))
+  usual = names.map(name => recased(storage, normal(storage, name)))
+  if storage.non_ascii is not :normalization_ignored { return usual }
+  usual + names.map(name => recased(storage, unicode.nfd(name)))
 }
 
 fn recased(storage: Storage, name: Str) -> Text {

@@ -1,0 +1,96 @@
+// Rule 2 for reserved names: no key gets a name that the storage takes to be a reserved one.
+import keynames { Case, Codec, NonAscii, Storage }
+import unicode
+import ./judge
+import ./samples { all_characters, all_texts }
+
+test "a reserved name is matched by its full case folding" {
+  expect Codec.new(Storage { reserved_names: [each("ß", "ẞ", "ſS")] }).encode("ss") == "+ss"
+  expect Codec.new(Storage { reserved_stems: ["ß"], case: :uppercased }).encode("ss.c") == "+SS.C"
+  expect Codec.new(Storage { reserved_names: ["ß"], case: :sensitive }).encode("ss") == "ss"
+}
+
+test "a reserved name is matched by its capitals" {
+  expect Codec.new(Storage { reserved_names: ["ı"] }).encode("i") == "+i"
+}
+
+test "a reserved name is matched in NFD, where names are decomposed" {
+  storage = Storage { reserved_names: ["\u{e9}"], case: each(:sensitive, :ignored) }
+  expect Codec.new(Storage { ..storage, non_ascii: :decomposed }).encode("e\u{301}") == "+e\u{301}"
+  expect Codec.new(Storage { ..storage, non_ascii: :exact }).encode("e\u{301}") == "e\u{301}"
+}
+
+test "an iota subscript is folded both before and after the accents are put in order" {
+  codec = Codec.new(Storage { reserved_names: ["ᾳ\u{316}"], non_ascii: :normalization_ignored })
+  for key in ["αι\u{316}", "α\u{316}ι"] { expect codec.encode(key) == "+{key}" }
+}
+
+// The texts that some storage takes to be the same as this one.
+fn lookalikes(text: Str) -> Set<Text> {
+  var all = Set<Text>()
+  for form in [Text(text), unicode.nfc(text), unicode.nfd(text)] {
+    upper = unicode.upper(form)
+    for cased in [
+      form,
+      upper,
+      unicode.lower(form),
+      unicode.fold_full(form),
+      unicode.fold_full(upper),
+    ] {
+      all.extend([cased, unicode.nfc(cased), unicode.nfd(cased)])
+    }
+  }
+
+  all
+}
+
+fn illegal_paths(storage: Storage, keys: [Text]) -> List<Text> {
+  codec = Codec.new(storage)
+  keys.map(key => codec.encode(key)).filter(path => not judge.is_legal(storage, path))
+}
+
+fn check_reserved(reserved: Str) {
+  keys = lookalikes(reserved).keys()
+  for case in Case.all {
+    for non_ascii in NonAscii.all {
+      by_name = Storage { case, non_ascii, reserved_names: [reserved] }
+      by_stem = Storage { case, non_ascii, reserved_stems: [reserved] }
+      expect illegal_paths(by_name, keys) == []
+      expect illegal_paths(by_stem, keys.map(key => "{key} .c")) == []
+    }
+  }
+}
+
+// A joiner that isn't needed would be legal, but the files that were named without it would be
+// lost.
+fn check_nothing_else_changes(reserved: Str) {
+  for case in Case.all {
+    for non_ascii in NonAscii.all {
+      storage = Storage { case, non_ascii, reserved_names: [reserved] }
+      (codec, unreserved) = (Codec.new(storage), Codec.new(Storage { case, non_ascii }))
+      for key in lookalikes(reserved) {
+        usual = unreserved.encode(key)
+        if judge.is_legal(storage, usual) { expect codec.encode(key) == usual }
+      }
+    }
+  }
+}
+
+// Hangul syllables all decompose by one formula, so one in a hundred is enough.
+test "any character can be reserved" {
+  set_time_limit(120s)
+  for c in all_characters() {
+    if c is '가'..='힣' and Int(c) % 100 != 0 { continue }
+    text = "{c}"
+    if unicode.upper(text) != text or unicode.fold_full(text) != text or unicode.nfd(text) != text {
+      check_reserved(text)
+      check_nothing_else_changes(text)
+    }
+  }
+}
+
+test "any short run of letters and accents can be reserved" {
+  set_time_limit(120s)
+  parts = "EéßİǰαᾳI=\u{301}\u{316}\u{338}\u{345}".chars.map(c => "{c}")
+  for reserved in all_texts(parts, 3) { check_reserved(reserved) }
+}
