@@ -1,10 +1,14 @@
 // The package's rules, each proved for every storage and every key. This file has no "pub module"
 // line, so the package's users can't import it.
+import unicode
+import ./alphabet { Alphabet }
+import ./characters
 import ./keynames { Case, Codec, Storage }
 import ./layout
+import ./proofs/text { char_of }
 import ./storage { is_stem_of }
 
-part proofs/rules
+part proofs/folding, proofs/rules
 
 pub fn every_key_comes_back(codec: Codec, key: [u8]) -> Bool {
   claim result
@@ -19,7 +23,7 @@ pub fn a_key_has_one_spelling(codec: Codec, path: [u8], other: [u8]) -> Bool {
   codec.decode(other) != key or path == other
 }
 
-// What a storage compares, as far as ASCII goes. tests/every_character.tests covers the rest.
+// What a storage compares, as far as ASCII goes.
 spec fn compared(case: Case, path: [u8]) -> List<u8> {
   if case is :sensitive { path } else { path.lower_ascii() }
 }
@@ -43,8 +47,70 @@ pub fn no_file_is_a_folder(storage: Storage, key: [u8], other_key: [u8]) -> Proo
   other = codec.encode(other_key)
   proof in_one_case(codec, file, key)
   proof in_one_case(codec, other, other_key)
-  proof never_inside(codec, file, other)
+  proof never_inside(codec.alphabet, file, other)
   proof_only(not compared(storage.case, other).starts_with(compared(storage.case, file) + "/"))
+}
+
+// The ways that storages ignore case, each as the unicode library defines it.
+pub type Folding = to_small | to_capitals | simple | full
+
+// The characters that a storage compares. Normalization is left to tests/every_character.tests.
+spec fn folded(case: Case, folding: Folding, path: [u8]) -> List<Int> {
+  codes = utf8_chars(path)
+  if case is :sensitive { return codes }
+  if folding is :full { return utf8_chars(unicode.fold_full_spec(codes)) }
+  codes.map(code => Int(folded_char(folding, char_of(code))))
+}
+
+fn folded_char(folding: Folding, c: Char) -> Char {
+  match folding {
+    :to_small => unicode.lower_char(c)
+    :to_capitals => unicode.upper_char(c)
+    :simple | :full => unicode.fold_char(c)
+  }
+}
+
+// The next two require `tables_agree`, which proved.tests shows to be true for each Case.
+pub fn keys_never_collide_in_any_script(
+  storage: Storage,
+  folding: Folding,
+  key: [u8],
+  other_key: [u8],
+) -> ProofOnly<Bool> {
+  require tables_agree(storage.case)
+
+  claim if succeeds { result }
+
+  codec = Codec.new(storage)
+  path = codec.encode(key)
+  other = codec.encode(other_key)
+  proof folding_is_undone(codec.alphabet, folding, path)
+  proof folding_is_undone(codec.alphabet, folding, other)
+  proof utf8_back(path, other)
+  proof_only(
+    key == other_key or folded(storage.case, folding, path) != folded(storage.case, folding, other)
+  )
+}
+
+pub fn no_file_is_a_folder_in_any_script(
+  storage: Storage,
+  folding: Folding,
+  key: [u8],
+  other_key: [u8],
+) -> ProofOnly<Bool> {
+  require tables_agree(storage.case)
+
+  claim if succeeds { result }
+
+  codec = Codec.new(storage)
+  file = codec.encode(key)
+  other = codec.encode(other_key)
+  proof never_inside_when_folded(codec.alphabet, folding, file, other)
+  proof_only(
+    not (folded(storage.case, folding, file) + [Int('/')]).is_prefix_of(
+      folded(storage.case, folding, other)
+    )
+  )
 }
 
 pub fn every_name_is_legal(storage: Storage, key: [u8]) -> ProofOnly<Bool> {

@@ -28,9 +28,9 @@ proof fn byte_in_case(codec: Codec, path: [u8], key: [u8], byte: u8) {
   }
 }
 
-proof fn never_inside(codec: Codec, file: [u8], other: [u8]) {
-  require layout.is_file_path(codec.alphabet, file.parts('/'))
-  require layout.is_file_path(codec.alphabet, other.parts('/'))
+proof fn never_inside(alphabet: Alphabet, file: [u8], other: [u8]) {
+  require layout.is_file_path(alphabet, file.parts('/'))
+  require layout.is_file_path(alphabet, other.parts('/'))
 
   claim not other.starts_with(file + "/")
 
@@ -40,6 +40,38 @@ proof fn never_inside(codec: Codec, file: [u8], other: [u8]) {
     last = file.parts('/').size - 1
     prove other.parts('/')[last] == file.parts('/')[last]
   }
+}
+
+proof fn never_inside_when_folded(alphabet: Alphabet, folding: Folding, file: [u8], other: [u8]) {
+  require all_fold_safely(alphabet.storage.case)
+  require is_utf8(file), layout.is_file_path(alphabet, file.parts('/'))
+  require is_utf8(other), layout.is_file_path(alphabet, other.parts('/'))
+
+  spec case = alphabet.storage.case
+  spec folder = folded(case, folding, file) + [Int('/')]
+  claim not folder.is_prefix_of(folded(case, folding, other))
+
+  if folder.is_prefix_of(folded(case, folding, other)) {
+    folding_is_undone(alphabet, folding, file)
+    folding_is_undone(alphabet, folding, other)
+    character_is_restored(case, folding, '/')
+    utf8_push(file, '/')
+    prove utf8_chars(file + "/").is_prefix_of(utf8_chars(other))
+    prefix_of_characters(file + "/", other)
+    never_inside(alphabet, file, other)
+  }
+}
+
+proof fn prefix_of_characters(start: [u8], text: [u8]) {
+  require is_utf8(start), is_utf8(text), utf8_chars(start).is_prefix_of(utf8_chars(text))
+
+  claim text.starts_with(start)
+
+  rest = utf8_chars(text)[utf8_chars(start).size..]
+  unicode.utf8_decodes_to_scalars(text)
+  unicode.utf8_round_trips_chars(rest)
+  utf8_chars_join(start, unicode.utf8_of_chars(rest))
+  utf8_back(start + unicode.utf8_of_chars(rest), text)
 }
 
 proof fn legal_as_described(storage: Storage, codec: Codec, name: [u8]) {
