@@ -142,3 +142,39 @@ spec fn is_legal(storage: Storage, name: [u8]) -> Bool {
     and (every reserved in written.reserved_names { reserved != name })
     and every stem in written.reserved_stems { not is_stem_of(stem, name) }
 }
+
+// `is_legal` takes the package's word for the form of a reserved name. This doesn't.
+pub fn no_name_is_reserved(storage: Storage, key: [u8], reserved: Text) -> ProofOnly<Bool> {
+  claim if succeeds { result }
+
+  form = stored_form(storage, reserved)
+  codec = Codec.new(storage)
+  path = codec.encode(key)
+
+  // Making these calls here tells the prover that they return.
+  written = storage.with_names_as_written()
+  as_written = storage.as_written(reserved)
+  prove as_written == form and codec.alphabet.storage == written
+  prove if storage.reserved_names.has(reserved) { written.reserved_names.has(as_written) }
+  prove if storage.reserved_stems.has(reserved) { written.reserved_stems.has(as_written) }
+  prove every name in path.parts('/') { not codec.alphabet.storage.has_refused_start(name) }
+  proof_only(
+    every name in path.parts('/') {
+      not (storage.reserved_names.has(reserved) and name == form)
+        and not (storage.reserved_stems.has(reserved) and is_stem_of(form, name))
+    }
+  )
+}
+
+// Unicode's canonical caseless form of a name, in the case and the normal form that a storage
+// lists. It must share no code with storage.stet, which it checks.
+fn stored_form(storage: Storage, name: Str) -> Text {
+  claim result == storage.as_written(name)
+
+  var form: Text = name
+  if storage.non_ascii is :normalization_ignored | :decomposed { form = unicode.nfd(form) }
+  if storage.case is not :sensitive { form = unicode.fold_full(unicode.upper(form)) }
+  if storage.non_ascii is :normalization_ignored { form = unicode.nfc(form) }
+  if storage.non_ascii is :decomposed { form = unicode.nfd(form) }
+  if storage.case is :uppercased { form.upper_ascii() } else { form }
+}

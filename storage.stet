@@ -48,6 +48,9 @@ pub const min_name_limit = 3
 // The package writes just one of the names that a storage takes to be the same. Putting the
 // reserved names in that form lets them be compared byte for byte.
 internal fn Storage.with_names_as_written(self) -> Storage {
+  claim every name in @reserved_names { result.reserved_names.has(@as_written(name)) }
+  claim every stem in @reserved_stems { result.reserved_stems.has(@as_written(stem)) }
+
   Storage {
     ..self,
     reserved_names: @all_as_written(@reserved_names),
@@ -58,23 +61,24 @@ internal fn Storage.with_names_as_written(self) -> Storage {
 // A storage may fold a name's case before it decomposes it, or after. That matters for a Greek iota
 // subscript, which folds to a letter that the accents around it can't move past. Both are reserved.
 fn Storage.all_as_written(self, names: [Text]) -> List<Text> {
-  var written = List<Text>()
-  for name in names {
-    usual = @as_written(@normalized(name))
-    from_parts = if @non_ascii is :normalization_ignored {
-      @as_written(unicode.nfd(name))
-    } else {
-      usual
-    }
+  claim every name in names { result.has(@as_written(name)) }
 
-    if from_parts != usual { written.push(from_parts) }
-    written.push(usual)
+  var written = List<Text>()
+  for at, name in names {
+    invariant every done in names[..at] { written.has(@as_written(done)) }
+
+    from_parts = @as_written(name)
+    from_whole = @recased(@normalized(name))
+    if from_whole != from_parts { written.push(from_whole) }
+    written.push(from_parts)
   }
 
   written
 }
 
-fn Storage.as_written(self, name: Str) -> Text {
+internal fn Storage.as_written(self, name: Str) -> Text { @recased(@decomposed(name)) }
+
+fn Storage.recased(self, name: Str) -> Text {
   match @case {
     :sensitive => @normalized(name)
     :ignored => @normalized(folded(name))
@@ -88,6 +92,10 @@ fn Storage.normalized(self, name: Str) -> Text {
     :normalization_ignored => unicode.nfc(name)
     :decomposed => unicode.nfd(name)
   }
+}
+
+fn Storage.decomposed(self, name: Str) -> Text {
+  if @non_ascii is :normalization_ignored | :decomposed { unicode.nfd(name) } else { name }
 }
 
 // Some storages compare names in capitals, and some fold them. This joins what either would.
