@@ -89,7 +89,17 @@ pub fn Codec.decode(self, path: [u8]) -> List<u8>? {
 }
 
 // Like `decode`, for a program whose keys are all text. It's also none if the key isn't UTF-8.
-pub fn Codec.decode_text(self, path: [u8]) -> Text? { (try @decode(path)).into_text() }
+pub fn Codec.decode_text(self, path: [u8]) -> Text? {
+  claim if @decode(path) is some(key) and is_utf8(key) {
+    result is some(text) and text == key
+  } else {
+    result is none
+  }
+
+  claim terminates
+
+  (try @decode(path)).into_text()
+}
 
 // A file that holds a key.
 pub data Entry { path: Text, key: List<u8> }
@@ -100,8 +110,18 @@ pub data Listing { entries: List<Entry>, strays: List<Text> }
 // Sorts files into those that hold keys and those that `encode` couldn't have named. Give it the
 // paths of files only, in the form that `encode` returns. A folder's own path would be a stray.
 pub fn Codec.decode_listing(self, paths: [Text]) -> Listing {
+  claim result.strays == paths.filter(path => @decode(path) is none)
+  claim result.entries.map(entry => entry.path) == paths.filter(path => @decode(path) is not none)
+  claim every entry in result.entries { @decode(entry.path) == entry.key }
+  claim terminates
+
   var entries = List<Entry>(), strays = List<Text>()
-  for path in paths {
+  for at, path in paths {
+    invariant strays == paths[..at].filter(done => @decode(done) is none)
+    invariant entries.map(entry => entry.path)
+      == paths[..at].filter(done => @decode(done) is not none)
+    invariant every entry in entries { @decode(entry.path) == entry.key }
+
     if @decode(path) is some(key) { entries.push(Entry { path, key }) } else { strays.push(path) }
   }
 

@@ -16,6 +16,41 @@ pub fn every_key_comes_back(codec: Codec, key: [u8]) -> Bool {
   codec.decode(codec.encode(key)) is some(decoded) and decoded == key
 }
 
+pub fn every_text_comes_back(codec: Codec, key: Str) -> Bool {
+  claim result
+
+  path = codec.encode(key)
+
+  // Decoding the bytes first keeps the search short.
+  if not (codec.decode(path) is some(bytes) and bytes == key) { return false }
+  codec.decode_text(path) is some(decoded) and decoded == key
+}
+
+// A key's file is never lost from a listing, or called a stray, whatever else is in the folder.
+pub fn a_listing_loses_no_key(codec: Codec, paths: [Text], key: [u8]) -> ProofOnly<Bool> {
+  claim result
+
+  path = codec.encode(key)
+
+  // Decoding the path by itself first keeps the search short.
+  if not (codec.decode(path) is some(decoded) and decoded == key) { return proof_only(false) }
+  listing = codec.decode_listing(paths)
+  proof_only(
+    not listing.strays.has(path)
+      and paths.has(path)
+        == any entry in listing.entries { entry.path == path and entry.key == key }
+  )
+}
+
+// Each entry is a file that was listed, and is the very one that its key is stored in.
+pub fn a_listing_invents_no_key(codec: Codec, paths: [Text], at: Int) -> Bool {
+  claim result
+
+  listing = codec.decode_listing(paths)
+  entry = listing.entries.get(at) else return true
+  paths.has(entry.path) and codec.encode(entry.key) == entry.path
+}
+
 pub fn a_key_has_one_spelling(codec: Codec, path: [u8], other: [u8]) -> Bool {
   claim result
 

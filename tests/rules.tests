@@ -1,5 +1,5 @@
 // Tries the rules in NOTES.md on many storages and keys, as a user of the package would see them.
-import keynames { Case, Codec, NonAscii, Storage }
+import keynames { Case, Codec, Entry, NonAscii, Storage }
 import ./judge { Drive }
 import ./samples { Sketch, Word, all_texts, cramped, pieces, text_of }
 
@@ -36,6 +36,36 @@ test "so can all short runs of letters and accents" {
   storage = Storage { case: each(Case.all), non_ascii: each(NonAscii.all) }
   parts: List<Text> = ["e", "E", "é", "É", "=", "\u{301}", "\u{305}", "\u{316}", "\u{338}"]
   check_keys(storage, all_texts(parts, 4).map(text => copy text.bytes))
+}
+
+// What a listing holds: a key's file, or something that no key could be stored in.
+type File = text(Word) | bytes(List<u8>) | stray(Word)
+
+test "a listing gives back each key and each stray, in order" (sketch: Sketch, files: List<File>) {
+  codec = Codec.new(sketch.storage())
+  var paths = List<Text>(), entries = List<Entry>(), strays = List<Text>()
+  for file in files {
+    key = match file {
+      :text(word) | :stray(word) => text_of(word).into_bytes()
+      :bytes(bytes) => copy bytes
+    }
+
+    path = codec.encode(key)
+    if file is :stray(_) {
+      // These would all read as the key, if other spellings were accepted.
+      others = ["/{path}", "{path}/", "{codec.encode("")}{path}/"]
+      expect others.all(other => codec.decode_text(other) is none)
+      paths.extend(others)
+      strays.extend(others)
+    } else {
+      expect codec.decode_text(path) == key.into_text()
+      paths.push(path)
+      entries.push(Entry { path, key })
+    }
+  }
+
+  listing = codec.decode_listing(paths)
+  expect listing.entries == entries and listing.strays == strays
 }
 
 test "no two short paths are taken for the same key" {
