@@ -58,6 +58,7 @@ fn choose_mark(storage: Storage, usual: Ascii, taken: [Ascii]) -> Ascii fails Un
   require usual is '%' | '+' | '^'
 
   claim if succeeds { is_sound_mark(storage, result) and not taken.has(result) }
+  claim if can_be_mark(storage, usual) and not taken.has(usual) { succeeds and result == usual }
 
   if can_be_mark(storage, usual) and not taken.has(usual) { return usual }
   for byte in spare_marks.bytes {

@@ -10,6 +10,33 @@ import ./storage { is_stem_of }
 
 part proofs/folding, proofs/rules
 
+// The rules below are about descriptions that are accepted, so refusing them all would keep them.
+pub fn a_roomy_storage_is_accepted(storage: Storage) {
+  claim if is_roomy(storage.with_names_as_written()) { succeeds }
+
+  _ = Codec.new(storage)
+}
+
+// Whether a storage has room for three bytes, and leaves the hex digits and the usual marks alone.
+spec fn is_roomy(storage: Storage) -> Bool {
+  storage.max_name_bytes >= 3
+    and (every code in utf8_chars(storage.forbidden) {
+      not is_hex_digit(code) and not is_usual_mark(code)
+    })
+    and (every code in utf8_chars(storage.forbidden_last) {
+      not is_hex_digit(code) and not is_usual_mark(code)
+    })
+    and (every code in utf8_chars(storage.forbidden_first) { not is_usual_mark(code) })
+    and (every name in storage.reserved_names { name.size == 0 or not is_usual_mark(name[0]) })
+    and every stem in storage.reserved_stems { stem.size == 0 or not is_usual_mark(stem[0]) }
+}
+
+spec fn is_hex_digit(code: Int) -> Bool {
+  '0' <= code <= '9' or 'a' <= code <= 'f' or 'A' <= code <= 'F'
+}
+
+spec fn is_usual_mark(code: Int) -> Bool { code == '%' or code == '+' or code == '^' }
+
 pub fn every_key_comes_back(codec: Codec, key: [u8]) -> Bool {
   claim result
 
