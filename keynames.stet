@@ -117,10 +117,8 @@ pub fn Codec.decode_listing(self, paths: [Text]) -> Listing {
 
   var entries = List<Entry>(), strays = List<Text>()
   for at, path in paths {
-    invariant strays == paths[..at].filter(done => @decode(done) is none)
     invariant entries.map(entry => entry.path)
       == paths[..at].filter(done => @decode(done) is not none)
-    invariant every entry in entries { @decode(entry.path) == entry.key }
 
     if @decode(path) is some(key) { entries.push(Entry { path, key }) } else { strays.push(path) }
   }

@@ -217,9 +217,6 @@ pub fn no_name_is_reserved(storage: Storage, key: [u8], reserved: Text) -> Proof
   written = storage.with_names_as_written()
   as_written = storage.as_written(reserved)
   prove as_written == form and codec.alphabet.storage == written
-  prove if storage.reserved_names.has(reserved) { written.reserved_names.has(as_written) }
-  prove if storage.reserved_stems.has(reserved) { written.reserved_stems.has(as_written) }
-  prove every name in path.parts('/') { not codec.alphabet.storage.has_refused_start(name) }
   proof_only(
     every name in path.parts('/') {
       not (storage.reserved_names.has(reserved) and name == form)

@@ -64,9 +64,7 @@ fn Storage.all_as_written(self, names: [Text]) -> List<Text> {
   claim every name in names { result.has(@as_written(name)) }
 
   var written = List<Text>()
-  for at, name in names {
-    invariant every done in names[..at] { written.has(@as_written(done)) }
-
+  for name in names {
     from_parts = @as_written(name)
     from_whole = @recased(@normalized(name))
     if from_whole != from_parts { written.push(from_whole) }

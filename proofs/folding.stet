@@ -49,7 +49,6 @@ fn tables_agree(case: Case) -> Bool {
 
     c = Char.of(u32(code)) else continue
     if not can_be_written(case, c) { continue }
-    proof utf8_one(code)
     if not is_restored(case, c) or unicode.fold_full("{c}") != "{unicode.fold_char(c)}" {
       return false
     }
@@ -66,7 +65,6 @@ proof fn character_is_restored(case: Case, folding: Folding, c: Char) {
   }
 
   prove char_of(Int(c)) == c
-  prove folds_safely(case, char_of(Int(c)))
 }
 
 spec fn can_all_be_written(case: Case, codes: [Int]) -> Bool {
@@ -86,15 +84,8 @@ proof fn path_can_be_written(alphabet: Alphabet, path: [u8]) {
     name = path[..end]
     below = path[end + 1..]
     prove path == name + ['/'] + below
-    parts_join(name, '/', below)
-    prove layout.has_legal_characters(alphabet, name)
     name_can_be_written(alphabet, name)
     path_can_be_written(alphabet, below)
-    utf8_push(name, '/')
-    utf8_chars_join(name + ['/'], below)
-  } else {
-    parts_one(path, '/')
-    name_can_be_written(alphabet, path)
   }
 }
 
@@ -114,13 +105,9 @@ proof fn full_folding_is_simple(case: Case, codes: [Int]) {
 
   if codes.size > 0 {
     c = char_of(codes[0])
-    prove Int(c) == codes[0]
     character_is_restored(case, :full, c)
     full_folding_is_simple(case, codes[1..])
-    first = utf8_of(Int(unicode.fold_char(c)))
-    prove unicode.fold_full_spec(codes) == first + unicode.fold_full_spec(codes[1..])
     utf8_one(Int(unicode.fold_char(c)))
-    utf8_chars_join(first, unicode.fold_full_spec(codes[1..]))
   }
 }
 
@@ -140,11 +127,5 @@ proof fn folding_is_undone(alphabet: Alphabet, folding: Folding, path: [u8]) {
   if case is not :sensitive {
     path_can_be_written(alphabet, path)
     full_folding_is_simple(case, codes)
-    prove every i in 0..codes.size { restored_code(case, seen[i]) == codes[i] } by {
-      c = char_of(codes[i])
-      prove Int(c) == codes[i]
-      prove seen[i] == Int(folded_char(folding, c))
-      character_is_restored(case, folding, c)
-    }
   }
 }

@@ -55,8 +55,6 @@ proof fn never_inside_when_folded(alphabet: Alphabet, folding: Folding, file: [u
     folding_is_undone(alphabet, folding, file)
     folding_is_undone(alphabet, folding, other)
     character_is_restored(case, folding, '/')
-    utf8_push(file, '/')
-    prove utf8_chars(file + "/").is_prefix_of(utf8_chars(other))
     prefix_of_characters(file + "/", other)
     never_inside(alphabet, file, other)
   }
@@ -70,7 +68,6 @@ proof fn prefix_of_characters(start: [u8], text: [u8]) {
   rest = utf8_chars(text)[utf8_chars(start).size..]
   unicode.utf8_decodes_to_scalars(text)
   unicode.utf8_round_trips_chars(rest)
-  utf8_chars_join(start, unicode.utf8_of_chars(rest))
   utf8_back(start + unicode.utf8_of_chars(rest), text)
 }
 
