@@ -25,6 +25,12 @@ test "an iota subscript is folded both before and after the accents are put in o
   for key in ["αι\u{316}", "α\u{316}ι"] { expect codec.encode(key) == "+{key}" }
 }
 
+test "where names are decomposed, the accents are always put in order first" {
+  codec = Codec.new(Storage { reserved_names: ["ᾳ\u{316}"], non_ascii: :decomposed })
+  expect codec.encode("α\u{316}ι") == "+α\u{316}ι"
+  expect codec.encode("αι\u{316}") == "αι\u{316}"
+}
+
 // The texts that some storage takes to be the same as this one.
 fn lookalikes(text: Str) -> Set<Text> {
   var all = Set<Text>()
