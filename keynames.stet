@@ -64,6 +64,8 @@ pub type Codec { internal alphabet: Alphabet }
 pub fn Codec.new(storage: Storage) -> Codec fails Unusable {
   claim if succeeds { result.alphabet.storage == storage.with_names_as_written() }
   claim if succeeds { result.alphabet.storage.case == storage.case }
+  claim terminates
+  claim never panics
 
   Codec { alphabet: Alphabet.new(storage) }
 }
@@ -73,6 +75,7 @@ pub fn Codec.new(storage: Storage) -> Codec fails Unusable {
 pub fn Codec.encode(self, key: [u8]) -> Text {
   claim @spells(result, key) and layout.is_file_path(@alphabet, result.parts('/'))
   claim terminates
+  claim never panics
 
   layout.lay_out(@alphabet, spelling.spell(@alphabet, key))
 }
@@ -81,6 +84,7 @@ pub fn Codec.encode(self, key: [u8]) -> Text {
 pub fn Codec.decode(self, path: [u8]) -> List<u8>? {
   claim if result is some(key) { @encode(key) == path }
   claim terminates
+  claim never panics
 
   key = try spelling.read(@alphabet, try layout.spelling_of(@alphabet, path))
 
@@ -97,6 +101,7 @@ pub fn Codec.decode_text(self, path: [u8]) -> Text? {
   }
 
   claim terminates
+  claim never panics
 
   (try @decode(path)).into_text()
 }
@@ -114,6 +119,7 @@ pub fn Codec.decode_listing(self, paths: [Text]) -> Listing {
   claim result.entries.map(entry => entry.path) == paths.filter(path => @decode(path) is not none)
   claim every entry in result.entries { @decode(entry.path) == entry.key }
   claim terminates
+  claim never panics
 
   var entries = List<Entry>(), strays = List<Text>()
   for at, path in paths {
