@@ -4,6 +4,7 @@
 - **Is the length limit on each name, or on the whole path?** It's taken to be on each name, since long keys are spread over folders, and no reversible scheme fits every key into a path of bounded length. A storage that also limits whole paths refuses the paths of very long keys itself.
 - **Is a key text or bytes?** It's taken to be any bytes, which includes any text and the empty key.
 - **Is a slash in a key a folder?** No. It's escaped, so that `a` and `a/b` can both be files.
+- **Does rule 6 have to hold for a reserved name with a character that Unicode hasn't assigned yet?** It's taken not to. Reserved names are folded by the toolchain's Unicode library, now version 17, so a later one could make such a name match a key, and change that key's path. No ready-made description has one.
 
 ## Rules that must always hold
 1. I get every key back exactly from its path.
@@ -20,6 +21,7 @@
 - A storage that lists names in capitals is given only ASCII.
 - A character is never split between names, though an escape may be. One that wouldn't fit in a name between two marks is escaped.
 - A listed name has to match byte for byte. One in another case or normal form is a stray, even if the storage would open it for the key.
+- Where case is ignored, a reserved name is matched by its capitals and its full case folding, so reserving `ß` also reserves `ss`. If normalization is ignored too, it's folded in both NFC and NFD, which can differ for a Greek iota subscript.
 - A usual mark is replaced if the storage forbids it in any position, or reserves a name that starts with it. The first usable one of `=_-!@,#$&;zqjxkvwy` takes its place.
 - A description is refused if its limit is under 3 bytes, if it forbids a hex digit inside or at the end of a name, or if it leaves too few characters for marks.
 - `windows` and `portable` escape `~`, which could spell another file's short alias. They and `macos` also keep keys off the names that those systems give their own files, such as `desktop.ini` and `.DS_Store`.

@@ -68,16 +68,23 @@ These are the paths under `portable`.
 If the storage forbids `%`, `^` or `+`, another character takes its place.
 
 ## What's proved
-For every description that `Codec.new` accepts, and every key (proved.stet):
-- A key's path decodes to exactly that key.
-- No name in a path is empty, `.`, `..` or too long, has a forbidden character, or starts or ends with one that's forbidden there. None is reserved, once the reserved names are put in the storage's case and normal form. Putting them in that form is only tested.
-- Two keys never have the same path, and one key's file is never another's folder. Where the storage ignores case, both hold with the case of ASCII letters ignored.
+For every description that `Codec.new` accepts, and every key (proved.stet, and the claims in keynames.stet):
+- A key's path decodes to exactly that key, and so does a text key's with `decode_text`. That gives none for a key that isn't UTF-8.
+- `decode_listing` puts each path in `entries` or `strays`, just as `decode` would judge it, and keeps their order. A key's file is never lost or called a stray, and each entry is the very file that its key is stored in.
+- No name in a path is empty, `.`, `..` or too long, has a forbidden character, or starts or ends with one that's forbidden there.
+- No name is a reserved name or has a reserved stem, once those are case-folded and normalized as the description says. The proof compares bytes with that form. That no other name is the same to the storage is only tested.
+- Two keys never have the same path, and one key's file is never another's folder. Where the storage ignores case, both hold in every script, whether it lowercases or uppercases each character, or uses Unicode's simple or full folding. Beyond ASCII, the proof requires one fact about single characters, which proved.tests checks for each of them. It doesn't cover normalization.
 - No two paths decode to the same key. This is checked on every call: `decode` encodes the key again and compares.
-- `encode` and `decode` always finish, and the package's own code can't panic, short of running out of memory.
+
+For any input:
+- `Codec.new` accepts a description that has a limit of 3 bytes or more, and doesn't rule out a hex digit, `%`, `+` or `^`.
+- Each of the five calls finishes, and can't panic, short of running out of memory.
+
+The proofs take the unicode library's word for case and normal forms.
 
 ## What's only tested
-- That paths stay distinct under Unicode's case folding and normalization, and are listed unchanged. Every character is tried against Unicode 17, and generated keys are stored on a model of the storage.
-- The spellings in the table above, how few marks capitals take, and which descriptions are refused.
-- That `decode_listing` and `decode_text` agree with `decode`.
-- That the format stays the same from one version to the next.
-- The four ready-made descriptions. They follow each system's documented rules, and paths have only been tried on a real Linux file system.
+- That paths stay distinct under normalization, alone or with case ignored too, and are listed unchanged. Every character is tried against Unicode 17, and generated keys are stored on a model of the storage.
+- That a reserved name is matched in all its cases and normal forms. Each character that has another form is tried as a reserved name, apart from most Hangul syllables, and so are short runs of letters and accents.
+- The spellings in the table above, how few marks capitals take, which spare marks are used, and which of the other descriptions are refused.
+- That the format stays the same from one version to the next. tests/format.tests pins the ready-made descriptions, the defaults, the spare marks and every character's spelling. tests/plain_format.tests compares paths with a second, plain version of the format.
+- That the four ready-made descriptions suit their systems. tests/systems.tests judges their paths by each system's rules, written out separately. Those rules weren't checked on macOS or Windows: paths have only been tried on a real Linux file system.
