@@ -14,6 +14,11 @@ test "a reserved name is matched by its capitals" {
   expect Codec.new(Storage { reserved_names: ["ı"] }).encode("i") == "+i"
 }
 
+test "a reserved name is matched by its small letters" {
+  expect Codec.new(Storage { reserved_names: ["İNDEX"] }).encode("index") == "+index"
+  expect Codec.new(Storage { reserved_stems: ["İZİN"] }).encode("izin.txt") == "+izin.txt"
+}
+
 test "a reserved name is matched in NFD, where names are decomposed" {
   storage = Storage { reserved_names: ["\u{e9}"], case: each(:sensitive, :ignored) }
   expect Codec.new(Storage { ..storage, non_ascii: :decomposed }).encode("e\u{301}") == "+e\u{301}"
