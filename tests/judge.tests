@@ -14,6 +14,44 @@ fn decomposed(storage: Storage, path: Str) -> Text {
   if storage.non_ascii is :normalization_ignored | :decomposed { unicode.nfd(path) } else { path }
 }
 
+// A description doesn't say how its storage ignores case, so it could be in any of these ways.
+pub type Folding = to_small | to_capitals | to_capitals_then_small | simple | full | full_capitals
+
+pub fn Folding.apply(self, text: Str) -> Text {
+  match self {
+    :to_small => unicode.lower_simple(text)
+    :to_capitals => Text.from_chars(text.chars.map(c => unicode.upper_char(c)))
+    :to_capitals_then_small => unicode.lower_simple(Folding.to_capitals.apply(text))
+    :simple => unicode.fold_simple(text)
+    :full => unicode.fold_full(text)
+    :full_capitals => unicode.fold_full(unicode.upper(text))
+  }
+}
+
+// What each storage that fits the description would compare, for one name.
+fn views(storage: Storage, name: Str) -> List<Text> {
+  var forms: List<Text> = [decomposed(storage, name)]
+  if storage.case is :sensitive { return forms }
+  if storage.non_ascii is :normalization_ignored { forms.push(unicode.nfc(name)) }
+  forms.flat_map(form => Folding.all.map(folding => decomposed(storage, folding.apply(form))))
+}
+
+// Whether any of those storages takes a name to be a reserved one.
+fn is_reserved(storage: Storage, name: Str) -> Bool {
+  wholes = views(storage, name)
+  stems = wholes.map(whole => Text(whole.cut('.').0.trim_end_chars(" ")))
+  storage.reserved_names.any(reserved => agree_anywhere(views(storage, reserved), wholes))
+    or storage.reserved_stems.any(reserved => agree_anywhere(views(storage, reserved), stems))
+}
+
+fn agree_anywhere(some_views: [Text], other_views: [Text]) -> Bool {
+  for at, view in some_views {
+    if view == other_views[at] { return true }
+  }
+
+  false
+}
+
 // Whether a listing is sure to show the path just as it was written.
 fn is_listed_unchanged(storage: Storage, path: Str) -> Bool {
   keeps_case = match storage.case {
@@ -37,8 +75,6 @@ pub fn is_legal(storage: Storage, path: Str) -> Bool {
 
 fn is_legal_name(storage: Storage, name: Str) -> Bool {
   chars = name.char_list()
-  whole = compared(storage, name)
-  stem = whole.cut('.').0.trim_end_chars(" ")
   1 <= name.size <= storage.max_name_bytes
     and name != "."
     and name != ".."
@@ -47,8 +83,7 @@ fn is_legal_name(storage: Storage, name: Str) -> Bool {
     and not chars.any(c => storage.forbidden.chars.has(c))
     and not storage.forbidden_first.chars.has(chars[0])
     and not storage.forbidden_last.chars.has(chars[chars.size - 1])
-    and not storage.reserved_names.any(reserved => compared(storage, reserved) == whole)
-    and not storage.reserved_stems.any(reserved => compared(storage, reserved) == stem)
+    and not is_reserved(storage, name)
 }
 
 // Holds files as the storage would.

@@ -1,7 +1,7 @@
 // Rule 2 for reserved names: no key gets a name that the storage takes to be a reserved one.
 import keynames { Case, Codec, NonAscii, Storage }
 import unicode
-import ./judge
+import ./judge { Folding }
 import ./samples { all_characters, all_texts }
 
 test "a reserved name is matched by its full case folding" {
@@ -40,14 +40,8 @@ test "where names are decomposed, the accents are always put in order first" {
 fn lookalikes(text: Str) -> Set<Text> {
   var all = Set<Text>()
   for form in [Text(text), unicode.nfc(text), unicode.nfd(text)] {
-    upper = unicode.upper(form)
-    for cased in [
-      form,
-      upper,
-      unicode.lower(form),
-      unicode.fold_full(form),
-      unicode.fold_full(upper),
-    ] {
+    plain: List<Text> = [form, unicode.upper(form), unicode.lower(form)]
+    for cased in plain + Folding.all.map(folding => folding.apply(form)) {
       all.extend([cased, unicode.nfc(cased), unicode.nfd(cased)])
     }
   }
@@ -102,6 +96,6 @@ test "any character can be reserved" {
 
 test "any short run of letters and accents can be reserved" {
   set_time_limit(120s)
-  parts = "EéßİǰαᾳI=\u{301}\u{316}\u{338}\u{345}".chars.map(c => "{c}")
+  parts = "EéßİıǰαᾳI=\u{301}\u{316}\u{338}\u{345}".chars.map(c => "{c}")
   for reserved in all_texts(parts, 3) { check_reserved(reserved) }
 }
