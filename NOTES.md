@@ -21,7 +21,7 @@
 - A storage that lists names in capitals is given only ASCII.
 - A character is never split between names, though an escape may be. One that wouldn't fit in a name between two marks is escaped.
 - A listed name has to match byte for byte. One in another case or normal form is a stray, even if the storage would open it for the key.
-- Where case is ignored, a reserved name is matched by its capitals and its full case folding, so reserving `ß` also reserves `ss`. If normalization is ignored too, it's folded in both NFC and NFD, which can differ for a Greek iota subscript.
+- Where case is ignored, a reserved name is matched by its capitals, its small letters and its full case folding, so reserving `ß` also reserves `ss`, and `İ` also reserves `i`. If normalization is ignored too, it's folded in both NFC and NFD, which can differ for a Greek iota subscript.
 - A usual mark is replaced if the storage forbids it in any position, or reserves a name that starts with it. The first usable one of `=_-!@,#$&;zqjxkvwy` takes its place.
 - A description is refused if its limit is under 3 bytes, if it forbids a hex digit inside or at the end of a name, or if it leaves too few characters for marks.
 - `windows` and `portable` escape `~`, which could spell another file's short alias. They and `macos` also keep keys off the names that those systems give their own files, such as `desktop.ini` and `.DS_Store`.

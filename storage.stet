@@ -58,23 +58,29 @@ internal fn Storage.with_names_as_written(self) -> Storage {
   }
 }
 
-// A storage may fold a name's case before it decomposes it, or after. That matters for a Greek iota
-// subscript, which folds to a letter that the accents around it can't move past. Both are reserved.
+// Storages that fit one description can disagree about a name, so each of their forms is reserved.
 fn Storage.all_as_written(self, names: [Text]) -> List<Text> {
   claim every name in names { result.has(@as_written(name)) }
 
   var written = List<Text>()
   for name in names {
-    from_parts = @as_written(name)
-    from_whole = @recased(@normalized(name))
-    if from_whole != from_parts { written.push(from_whole) }
-    written.push(from_parts)
+    usual = @as_written(name)
+    written.extend(@other_forms(name).filter(form => form != usual))
+    written.push(usual)
   }
 
   written
 }
 
 internal fn Storage.as_written(self, name: Str) -> Text { @recased(@decomposed(name)) }
+
+// A storage may ignore case without decomposing a name first. Then a Greek iota subscript folds to
+// a letter that accents can't move past. And if it lowercases each character, İ becomes a plain i.
+fn Storage.other_forms(self, name: Str) -> List<Text> {
+  if @case is :sensitive { return [] }
+  whole = @normalized(name)
+  [@recased(whole), @recased(unicode.lower_simple(whole))]
+}
 
 fn Storage.recased(self, name: Str) -> Text {
   match @case {
