@@ -87,12 +87,23 @@ fn is_legal_name(storage: Storage, name: Str) -> Bool {
 }
 
 // Holds files as the storage would.
-pub data Drive { storage: Storage, files: Set<Text> = Set(), folders: Set<Text> = Set() }
+pub data Drive {
+  storage: Storage,
+  files: Set<Text> = Set(),
+  folders: Set<Text> = Set(),
+  // Judging a name is slow, and paths share many of theirs.
+  legal_names: Set<Text> = Set(),
+}
 
 // Returns false if the storage would refuse or change the path, or if it clashes with one that's
 // there.
 pub fn Drive.create(edit self, written: Str) -> Bool {
-  if not is_legal(@storage, written) or not is_listed_unchanged(@storage, written) { return false }
+  for name in written.split('/') {
+    if not (@legal_names.has(name) or is_legal_name(@storage, name)) { return false }
+    @legal_names.add(name)
+  }
+
+  if not is_listed_unchanged(@storage, written) { return false }
   path = compared(@storage, written)
   for at, byte in path.bytes {
     if byte != '/' { continue }
