@@ -77,7 +77,7 @@ For every description that `Codec.new` accepts, and every key (proved.stet, and 
 - No two paths decode to the same key. This is checked on every call: `decode` encodes the key again and compares.
 
 For any input:
-- `Codec.new` accepts a description that has a limit of 3 bytes or more, and doesn't rule out a hex digit, `%`, `+` or `^`.
+- `Codec.new` accepts a description that has a limit of 3 bytes or more, doesn't forbid a hex digit, `%`, `+` or `^`, and reserves no name that starts with one of those marks. The proof takes the package's word for how reserved names are folded.
 - Each of the five calls finishes, and can't panic, short of running out of memory.
 
 The proofs take the unicode library's word for case and normal forms.

@@ -12,12 +12,15 @@ part proofs/folding, proofs/rules
 
 // The rules below are about descriptions that are accepted, so refusing them all would keep them.
 pub fn a_roomy_storage_is_accepted(storage: Storage) {
-  claim if is_roomy(storage.with_names_as_written()) { succeeds }
+  claim if is_roomy(storage) and reserves_no_mark(storage.with_names_as_written()) { succeeds }
+
+  // That takes the package's word for the forms of the reserved names. This doesn't.
+  claim if is_roomy(storage) and reserves_nothing(storage) { succeeds }
 
   _ = Codec.new(storage)
 }
 
-// Whether a storage has room for three bytes, and leaves the hex digits and the usual marks alone.
+// Whether a storage has room for three bytes, and forbids no hex digit or usual mark.
 spec fn is_roomy(storage: Storage) -> Bool {
   storage.max_name_bytes >= 3
     and (every code in utf8_chars(storage.forbidden) {
@@ -26,8 +29,15 @@ spec fn is_roomy(storage: Storage) -> Bool {
     and (every code in utf8_chars(storage.forbidden_last) {
       not is_hex_digit(code) and not is_usual_mark(code)
     })
-    and (every code in utf8_chars(storage.forbidden_first) { not is_usual_mark(code) })
-    and (every name in storage.reserved_names { name.size == 0 or not is_usual_mark(name[0]) })
+    and every code in utf8_chars(storage.forbidden_first) { not is_usual_mark(code) }
+}
+
+spec fn reserves_nothing(storage: Storage) -> Bool {
+  storage.reserved_names.is_empty() and storage.reserved_stems.is_empty()
+}
+
+spec fn reserves_no_mark(storage: Storage) -> Bool {
+  (every name in storage.reserved_names { name.size == 0 or not is_usual_mark(name[0]) })
     and every stem in storage.reserved_stems { stem.size == 0 or not is_usual_mark(stem[0]) }
 }
 

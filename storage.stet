@@ -61,6 +61,7 @@ internal fn Storage.with_names_as_written(self) -> Storage {
 // Storages that fit one description can disagree about a name, so each of their forms is reserved.
 fn Storage.all_as_written(self, names: [Text]) -> List<Text> {
   claim every name in names { result.has(@as_written(name)) }
+  claim if names.is_empty() { result.is_empty() }
 
   var written = List<Text>()
   for name in names {
