@@ -57,7 +57,7 @@ These are the paths under `portable`.
 
 | Key | Path | Why |
 |-|-|-|
-| `notes (東京).txt` | `notes (東京).txt` | Visible characters are kept if the storage can hold them safely. |
+| `notes (東京).txt` | `notes (東京).txt` | Most visible characters are kept. NOTES.md says which aren't. |
 | `a/b?` | `a%2fb%3f` | Any other byte is `%` and two hex digits. |
 | `ReadMe` | `^read^me` | Where case is ignored, `^` marks a capital. |
 | `MAX_SIZE.md` | `^^max_size^.md` | Three or more capitals in a row start with `^^`, and end with `^` or the key. |
@@ -84,7 +84,7 @@ The proofs take the unicode library's word for case and normal forms.
 
 ## What's only tested
 - That paths stay distinct under normalization, alone or with case ignored too, and are listed unchanged. Every character is tried against Unicode 17, and generated keys are stored on a model of the storage.
-- That a reserved name is matched in all its cases and normal forms. Each character that has another form is tried as a reserved name, apart from most Hangul syllables, and so are short runs of letters and accents.
+- That a reserved name is matched in all its cases and normal forms, under six ways of ignoring case. Each character that has another form is tried as a reserved name, apart from most Hangul syllables, and so are short runs of letters and accents.
 - The spellings in the table above, how few marks capitals take, which spare marks are used, and which of the other descriptions are refused.
 - That the format stays the same from one version to the next. tests/format.tests pins the ready-made descriptions, the defaults, the spare marks and every character's spelling. tests/plain_format.tests compares paths with a second, plain version of the format.
 - That the four ready-made descriptions suit their systems. tests/systems.tests judges their paths by each system's rules, written out separately. Those rules weren't checked on macOS or Windows: paths have only been tried on a real Linux file system.
