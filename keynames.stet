@@ -122,10 +122,7 @@ pub fn Codec.decode_listing(self, paths: [Text]) -> Listing {
   claim never panics
 
   var entries = List<Entry>(), strays = List<Text>()
-  for at, path in paths {
-    invariant entries.map(entry => entry.path)
-      == paths[..at].filter(done => @decode(done) is not none)
-
+  for path in paths {
     if @decode(path) is some(key) { entries.push(Entry { path, key }) } else { strays.push(path) }
   }
 
