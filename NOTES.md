@@ -1,16 +1,11 @@
 # Notes
 
 ## Open questions about the spec
-- **Is the length limit on each name, or on the whole path?** It's taken to be on each name, since long keys are spread over folders, and no reversible scheme fits every key into a path of bounded length. A storage that also limits whole paths refuses the paths of very long keys itself. On Linux, a plain `open` refuses the path of a 4,200-byte key, and where Windows keeps its limit of 260 characters, nearly any key that needs a folder is too long. The alternative is a second limit, over which `encode` fails.
 - **Is enough of a key kept readable in Bengali, Tamil, Malayalam, Thai, Arabic and Hebrew?** The spec asks for as much as can be. Where normalization is ignored, as under `macos` and `portable`, a mark is escaped if it could join some letter or swap with some mark, even where it's next to neither. So `বাংলা` is `ব%e0%a6%beংল%e0%a6%be`, and `ผู้` is `ผู%e0%b9%89`, though both could be stored as they are. The alternative is to look at the actual neighbor. That would change existing paths, so rule 6 allows it only as a new option.
-- **Does forbidding a character forbid its other cases and normal forms?** It's taken not to, so that a storage can forbid capitals and still be given small letters. With `Z` forbidden, the key `Z` is `^z`. With `é` forbidden and names decomposed, `e` and a combining accent are still written. The alternative is to match them as reserved names are.
-- **Is a key text or bytes?** It's taken to be any bytes, which includes any text and the empty key.
-- **Is a slash in a key a folder?** No. It's escaped, so that `a` and `a/b` can both be files.
-- **Does rule 6 have to hold for a reserved name with a character that Unicode hasn't assigned yet?** It's taken not to. Reserved names are folded by the toolchain's Unicode library, now version 17, so a later one could make such a name match a key, and change that key's path. For example, reserving U+A7CB reserves `ɤ` only since Unicode 16. No ready-made description has one.
 
 ## Rules that must always hold
 1. I get every key back exactly from its path.
-2. My storage accepts every path: no name has a forbidden character, is reserved or is too long, and no path leaves my folder.
+2. My storage accepts every path: no name has a forbidden character, is reserved or is too long, and no path leaves my folder. This promises nothing about the length of a whole path.
 3. Two of my keys never share a file, however my storage compares names.
 4. One key's file is never another key's folder.
 5. A file that isn't spelled exactly as the package would spell it is never taken for one of my keys.
@@ -23,7 +18,7 @@
 - A storage that lists names in capitals is given only ASCII.
 - A character is never split between names, though an escape may be. One that wouldn't fit in a name between two marks is escaped.
 - A listed name has to match byte for byte. One in another case or normal form is a stray, even if the storage would open it for the key.
-- Where case is ignored, a reserved name is matched by its capitals, its small letters and its full case folding, so reserving `ß` also reserves `ss`, and `İ` also reserves `i`. If normalization is ignored too, it's folded in both NFC and NFD, which can differ for a Greek iota subscript.
+- Where case and normalization are both ignored, a reserved name is folded in both NFC and NFD, which can differ for a Greek iota subscript.
 - A usual mark is replaced if the storage forbids it in any position, or reserves a name that starts with it. The first usable one of `=_-!@,#$&;zqjxkvwy` takes its place.
 - A description is refused if its limit is under 3 bytes, if it forbids a hex digit inside or at the end of a name, or if it leaves too few characters for marks.
 - `windows` and `portable` escape `~`, which could spell another file's short alias. They keep keys off `desktop.ini`, `thumbs.db` and names that start with `$`, but not off `pagefile.sys` or `System Volume Information`, which are only at the top of a drive. `macos` and `portable` keep keys off names that start with a dot, such as `.DS_Store`.

@@ -21,7 +21,7 @@ fn main() {
 | Call | What it does |
 |-|-|
 | `Codec.new(storage)` | Makes a codec for a storage system. It fails if the storage allows too little to spell every key. |
-| `encode(key)` | Returns the relative path for any text or bytes. A long key's path has folders, which you have to create. |
+| `encode(key)` | Returns the relative path for a key, which is any text or bytes. A slash in it is escaped, so `a` and `a/b` can both be files. A long key's path has folders, which you have to create. |
 | `decode(path)` | Returns the key's bytes, or none if `encode` couldn't have produced the path. |
 | `decode_text(path)` | The same, for a program whose keys are all text. |
 | `decode_listing(paths)` | Sorts files into `entries`, which have a `path` and a `key`, and `strays`. |
@@ -48,7 +48,15 @@ storage = keynames.Storage { forbidden: "#?", reserved_names: ["index"], max_nam
 | `non_ascii` | `:normalization_ignored` | `:exact`, `:normalization_ignored` (APFS), `:decomposed` (HFS+) or `:forbidden` |
 | `max_name_bytes` | 255 | The limit on each name. The whole path has none, and grows with the key. |
 
+A storage that also limits whole paths will refuse those of long keys. On Linux, a plain `open` refuses the path of a 4,200-byte key, and where Windows keeps its limit of 260 characters, nearly any key that needs a folder is too long.
+
+A forbidden character is matched exactly, and not in its other cases or normal forms. With `Z` forbidden, the key `Z` is `^z`. With `é` forbidden and names decomposed, `e` and a combining accent are still written.
+
+Where case is ignored, a reserved name is matched by its capitals, its small letters and its full case folding. So reserving `ß` also reserves `ss`, and reserving `İ` also reserves `i`.
+
 **Keep the description the same for as long as you keep the files.** Under another one, they may be strays, or may read as other keys.
+
+Under the same description a key's path never changes, unless you reserve a name with a character that Unicode hasn't assigned. Reserved names are folded by the toolchain's Unicode library, now version 17, so a later one could make such a name match a key, and change that key's path. No ready-made description has one.
 
 Give the cache a folder of its own. A foreign file with an ordinary name, such as `notes.txt`, is the right spelling of the key `notes.txt`, so it isn't a stray.
 
