@@ -1,7 +1,7 @@
 // Tries every character against the unicode library, which shares no data with the package.
 import keynames { Codec, NonAscii, Storage }
 import unicode
-import ./samples { all_characters }
+import ./samples { all_characters, joining_characters }
 
 // Every character that can appear in a path.
 fn written_characters(storage: Storage) -> Set<Char> {
@@ -31,15 +31,14 @@ test "where case is ignored, no way of folding it changes or joins the character
   }
 }
 
-// The characters that NFC may join to the one before are those that some decomposition ends with.
-test "where normalization is ignored, no character that's written is replaced or joined" {
+fn is_accent(c: Char) -> Bool { c is '\u{300}'..='\u{36f}' }
+
+test "where normalization is ignored, only what NFC replaces and joining accents are never written" {
   written = written_characters(Storage { case: :sensitive, non_ascii: :normalization_ignored })
+  joining = joining_characters()
   for c in written { expect unicode.nfc("{c}") == "{c}" }
-  for c in all_characters() {
-    parts = unicode.nfd("{c}").char_list()
-    if parts.size > 1 and unicode.nfc("{c}") == "{c}" {
-      expect not written.has(parts[parts.size - 1])
-    }
+  for c in written_characters(Storage { case: :sensitive, non_ascii: :exact }) {
+    expect written.has(c) == (unicode.nfc("{c}") == "{c}" and not (is_accent(c) and joining.has(c)))
   }
 }
 
@@ -62,5 +61,71 @@ test "no two marks are written in an order that normalization would change" {
 test "folding a written character's parts doesn't change them either" {
   for c in written_characters(Storage { case: :ignored, non_ascii: :normalization_ignored }) {
     expect unicode.fold_full(unicode.nfd("{c}")) == unicode.nfd("{c}")
+  }
+}
+
+// The characters that are kept when they're a whole key.
+fn kept_alone(codec: Codec) -> List<Char> {
+  all_characters().filter(c => c != '.' and codec.encode("{c}") == "{c}")
+}
+
+// Whether normalization can move a character past some mark.
+fn is_mark(c: Char) -> Bool {
+  ["\u{345}{c}", "{c}\u{334}"].any(pair => unicode.nfd(pair) != pair)
+    and unicode.nfd("{c}") == "{c}"
+}
+
+fn normal(non_ascii: NonAscii, text: Str) -> Text {
+  if non_ascii is :decomposed { unicode.nfd(text) } else { unicode.nfc(text) }
+}
+
+// `before` has to be a text that's kept.
+fn check_next(codec: Codec, non_ascii: NonAscii, before: Str, next: Char) {
+  key = "{before}{next}"
+  if normal(non_ascii, key) == key {
+    expect codec.encode(key) == key
+  } else {
+    expect codec.encode(key) == before + "{next}".percent_encode().lower_ascii()
+  }
+}
+
+test "a mark is escaped after just those marks that it would swap with" {
+  non_ascii: NonAscii = each(:normalization_ignored, :decomposed)
+  codec = Codec.new(Storage { case: :sensitive, non_ascii })
+  marks = kept_alone(codec).filter(is_mark)
+  for first in marks {
+    for second in marks { check_next(codec, non_ascii, "{first}", second) }
+  }
+}
+
+// The characters, apart from accents, that are escaped only where they'd join another.
+fn signs_that_join() -> List<Char> {
+  written = written_characters(Storage { case: :sensitive, non_ascii: :exact })
+  joining_characters().keys().filter(c => written.has(c) and not is_accent(c))
+}
+
+// Nothing joins a Chinese character, and they're most of the rest, so one in a hundred is enough.
+test "a character is escaped after just those that it would join" {
+  set_time_limit(120s)
+  codec = Codec.new(Storage { case: :sensitive })
+  signs = signs_that_join()
+  for first in kept_alone(codec) {
+    if unicode.script(first) is :han and Int(first) % 100 != 0 { continue }
+    for sign in signs { check_next(codec, :normalization_ignored, "{first}", sign) }
+  }
+}
+
+// Hangul has some 11,000 pairs that all join by one formula, so it's left to plain_format.tests.
+test "it's kept if a mark between them keeps them apart, and only then" {
+  set_time_limit(120s)
+  codec = Codec.new(Storage { case: :sensitive })
+  kept = kept_alone(codec).filter(c => unicode.script(c) is not :han | :hangul)
+  marks = kept.filter(is_mark)
+  for sign in signs_that_join().filter(c => unicode.script(c) is not :hangul) {
+    for first in kept.filter(c => not is_mark(c) and unicode.nfc("{c}{sign}") != "{c}{sign}") {
+      for before in marks.map(mark => "{first}{mark}") {
+        if unicode.nfc(before) == before { check_next(codec, :normalization_ignored, before, sign) }
+      }
+    }
   }
 }

@@ -4,7 +4,9 @@
 // It only has to know the characters in samples.tests, since format.tests pins all the others.
 import keynames { Case, Codec, NonAscii, Storage }
 import unicode
-import ./samples { Sketch, Word, all_texts, cramped, pieces, text_of }
+import ./samples {
+  Sketch, Word, all_texts, cramped, neighborly_text_of, neighborly_texts, pieces, text_of,
+}
 
 data Format { storage: Storage, escape: Char, joiner: Char, capital: Char? }
 
@@ -55,12 +57,12 @@ fn Format.keeps(self, c: Char, is_last: Bool) -> Bool {
   if is_last and @storage.forbidden_last.chars.has(c) { return false }
   if Int(c) < 128 { return true }
   if @storage.case is :uppercased or @storage.non_ascii is :forbidden { return false }
-  if @storage.non_ascii is :normalization_ignored and can_compose(c) { return false }
+  if @storage.non_ascii is :normalization_ignored and is_joining_accent(c) { return false }
   recased(@storage, "{c}") == "{c}" and c.utf8_size() <= @storage.max_name_bytes - 2
 }
 
-fn can_compose(c: Char) -> Bool {
-  "aα=".chars.any(base => unicode.compose_chars(base, c) is not none)
+fn is_joining_accent(c: Char) -> Bool {
+  c is '\u{300}'..='\u{36f}' and "aα=".chars.any(base => unicode.compose_chars(base, c) is not none)
 }
 
 type Kind = small | capital | other
@@ -68,22 +70,21 @@ type Kind = small | capital | other
 data Piece { text: Text, kind: Kind }
 
 fn Format.pieces_of(self, key: [u8]) -> List<Piece> {
-  normalizes = @storage.non_ascii is :normalization_ignored | :decomposed
-  var all = List<Piece>(), at = 0, follows_mark = false
+  var all = List<Piece>(), at = 0, since_escape = ""
   while at < key.size {
     if key.decode_char(at) is some((c, size)) {
       (written, kind) = @written(c)
-      is_mark = normalizes and c is '\u{300}'..='\u{36f}'
-      if @keeps(written, at + size == key.size) and not (is_mark and follows_mark) {
+      together = "{since_escape}{written}"
+      if @keeps(written, at + size == key.size) and normal(@storage, together) == together {
         all.push(Piece { text: "{written}", kind })
-        follows_mark = is_mark
+        since_escape = together
         at += size
         continue
       }
     }
 
     all.push(Piece { text: "{@escape}{in_case(@storage, Int(key[at]).hex(2))}", kind: :other })
-    follows_mark = false
+    since_escape = ""
     at += 1
   }
 
@@ -215,4 +216,15 @@ test "so do all short runs of capitals" {
 test "so do all short names around a reserved one" {
   storage = Storage { ..cramped, max_name_bytes: each(3..9) }
   check_paths(storage, short_keys(["nul", "a", " ", ".", "-", "é"], 4))
+}
+
+test "so do all short runs of characters that join or swap" {
+  storage = Storage { case: each(:sensitive, :ignored), non_ascii: each(NonAscii.all) }
+  check_paths(storage, neighborly_texts(4).map(text => copy text.bytes))
+}
+
+test "so do longer ones, on any storage" (sketch: Sketch, words: List<Word>) {
+  keys = words.map(word => neighborly_text_of(word).into_bytes())
+  check_paths(sketch.storage(), keys)
+  check_paths(Storage { non_ascii: sketch.non_ascii }, keys)
 }

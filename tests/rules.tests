@@ -1,7 +1,10 @@
 // Tries the rules in NOTES.md on many storages and keys, as a user of the package would see them.
 import keynames { Case, Codec, Entry, NonAscii, Storage }
 import ./judge { Drive }
-import ./samples { Sketch, Word, all_texts, cramped, pieces, text_of }
+import ./samples {
+  Sketch, Word, all_texts, cramped, joining_characters, neighborly_text_of, neighborly_texts,
+  pieces, text_of,
+}
 
 // Stores all the keys side by side, and reads each one back.
 fn check_keys(storage: Storage, keys: [List<u8>]) {
@@ -36,6 +39,36 @@ test "so can all short runs of letters and accents" {
   storage = Storage { case: each(Case.all), non_ascii: each(NonAscii.all) }
   parts: List<Text> = ["e", "E", "é", "É", "=", "\u{301}", "\u{305}", "\u{316}", "\u{338}"]
   check_keys(storage, all_texts(parts, 4).map(text => copy text.bytes))
+}
+
+test "so can all short runs of characters that join or swap, wherever they're cut" {
+  non_ascii: NonAscii = each(:normalization_ignored, :decomposed)
+  storage = Storage { non_ascii, max_name_bytes: each(5, 8, 255) }
+  check_keys(storage, neighborly_texts(4).map(text => copy text.bytes))
+}
+
+test "so can longer ones" (sketch: Sketch, words: List<Word>) {
+  keys = words.map(word => neighborly_text_of(word).into_bytes())
+  check_keys(sketch.storage(), keys)
+  check_keys(Storage { non_ascii: sketch.non_ascii }, keys)
+}
+
+// Each one is put after a joiner, a capital mark and each hex digit.
+test "so can any character that joins, whichever marks a storage ends up with" {
+  joining = joining_characters()
+  var keys = List<List<u8>>()
+  for c in joining {
+    keys.extend([concat(["{c}"]), concat(["ABC{c}"])])
+    for digit in 0..16 { keys.push(concat([[u8(digit)], "{c}"])) }
+  }
+
+  spares = "=_-!@,#$&;zqjxkvwy"
+  forbidden_first = Text.from_chars(joining.keys())
+  for usual in "%+^".chars {
+    for used in 0..spares.size {
+      check_keys(Storage { forbidden: "{usual}{spares[..used]}", forbidden_first }, keys)
+    }
+  }
 }
 
 // What a listing holds: a key's file, or something that no key could be stored in.

@@ -1,5 +1,6 @@
 // Keys and descriptions for the other tests to try.
 import keynames { Case, NonAscii, Storage }
+import unicode
 
 pub fn all_characters() -> List<Char> {
   var all = List<Char>()
@@ -8,6 +9,17 @@ pub fn all_characters() -> List<Char> {
   }
 
   all
+}
+
+// The characters that NFC may join to one before are those that some decomposition ends with.
+pub fn joining_characters() -> Set<Char> {
+  var joining = Set<Char>()
+  for c in all_characters() {
+    parts = unicode.nfd("{c}").char_list()
+    if parts.size > 1 and unicode.nfc("{c}") == "{c}" { joining.add(parts[parts.size - 1]) }
+  }
+
+  joining
 }
 
 // Keys and descriptions are made of these few pieces, so that they often meet.
@@ -45,9 +57,33 @@ pub const pieces: List<Text> = [
   "\u{1fb3}",
 ]
 
+// Each of these holds characters that join, swap or keep each other apart.
+pub const neighborhoods: List<Text> = [
+  // Alef with and without a madda, and marks of the classes 30, 220 and 230 that join it or don't.
+  "\u{627}\u{622}\u{64e}\u{655}\u{656}\u{653}\u{610}/",
+  // Sinhala vowel signs that join in two steps, and marks of the classes 1 and 9.
+  "\u{dd9}\u{dcf}\u{dca}\u{ddc}\u{dda}\u{334}\u{94d}",
+  // Hangul syllables and their parts.
+  "\u{1100}\u{1161}\u{11a8}\u{ac00}\u{ac01}\u{302e}",
+  // Accents, among capitals and characters that may serve as marks.
+  "AÉz=\u{301}\u{305}\u{316}\u{338}",
+]
+
+// Every text of up to `count` characters from one neighborhood.
+pub fn neighborly_texts(count: Int) -> List<Text> {
+  neighborhoods.flat_map(chars => all_texts(chars.chars.map(c => "{c}"), count))
+}
+
 pub type Word = List<u8> where it.size <= 60
 
 pub fn text_of(word: Word) -> Text { word.map(pick => pieces[Int(pick) % pieces.size]).join("") }
+
+// Its first pick chooses a neighborhood, and the others choose from that.
+pub fn neighborly_text_of(word: Word) -> Text {
+  first = word.first() else return ""
+  chars = neighborhoods[Int(first) % neighborhoods.size].char_list()
+  Text.from_chars(word[1..].map(pick => chars[Int(pick) % chars.size]))
+}
 
 pub data Sketch {
   forbidden: Word,
