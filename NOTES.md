@@ -1,20 +1,20 @@
 # Notes
 
 ## Open questions about the spec
-- **Is enough of a key kept readable in Bengali, Tamil, Malayalam, Thai, Arabic and Hebrew?** The spec asks for as much as can be. Where normalization is ignored, as under `macos` and `portable`, a mark is escaped if it could join some letter or swap with some mark, even where it's next to neither. So `বাংলা` is `ব%e0%a6%beংল%e0%a6%be`, and `ผู้` is `ผู%e0%b9%89`, though both could be stored as they are. The alternative is to look at the actual neighbor. That would change existing paths, so rule 6 allows it only as a new option.
+None.
 
 ## Rules that must always hold
 1. I get every key back exactly from its path.
 2. My storage accepts every path: no name has a forbidden character, is reserved or is too long, and no path leaves my folder. This promises nothing about the length of a whole path.
-3. Two of my keys never share a file, however my storage compares names.
+3. Two of my keys never share a file, however my storage compares names, and its normalization never changes a path. Both hold whichever marks my description ends up with.
 4. One key's file is never another key's folder.
 5. A file that isn't spelled exactly as the package would spell it is never taken for one of my keys.
 6. A key's path depends only on the key and my description of the storage, so files that I wrote last year still decode.
+7. Where normalization is ignored or names are decomposed, no character is escaped for a join or a swap that wouldn't happen, apart from the accents that README.md names.
 
 ## Other rules that a user would notice
 - Control and format characters, those that Unicode calls default-ignorable, spaces other than U+0020, U+FFFD, private-use characters and any added after Unicode 9 are always escaped. A symbol that only looks blank, such as U+2800, is kept.
 - Where case is ignored, a letter whose cases aren't a simple pair, such as ß, ς or ı, is escaped.
-- Where normalization is ignored or changed, a character that it could replace or join to another is escaped, and so is a combining mark that follows another, if both are of a kind that it can swap.
 - A storage that lists names in capitals is given only ASCII.
 - A character is never split between names, though an escape may be. One that wouldn't fit in a name between two marks is escaped.
 - A listed name has to match byte for byte. One in another case or normal form is a stray, even if the storage would open it for the key.

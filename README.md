@@ -67,6 +67,7 @@ These are the paths under `portable`.
 |-|-|-|
 | `notes (東京).txt` | `notes (東京).txt` | Most visible characters are kept. NOTES.md says which aren't. |
 | `a/b?` | `a%2fb%3f` | Any other byte is `%` and two hex digits. |
+| `বাংলা` | `বাংলা` | Vowel signs and tone marks are kept, unless the storage would join or swap them. |
 | `ReadMe` | `^read^me` | Where case is ignored, `^` marks a capital. |
 | `MAX_SIZE.md` | `^^max_size^.md` | Three or more capitals in a row start with `^^`, and end with `^` or the key. |
 | `nul.txt` | `+nul.txt` | `+` goes before a name that's reserved or starts badly. |
@@ -74,6 +75,10 @@ These are the paths under `portable`.
 | the empty key | `+` | |
 
 If the storage forbids `%`, `^` or `+`, another character takes its place.
+
+Where normalization is ignored, a character is kept if NFC wouldn't change it together with all that's been kept since the last escape. Where names are decomposed, the same goes for NFD. So U+09BE is kept after most letters, and escaped after U+09C7, which NFC would join it to. This is decided on the characters as they're written, without capital marks, and before a long key is cut into names.
+
+There's one limit. Where normalization is ignored, an accent from U+0300 to U+036F that can join some character is always escaped, since it could join a hex digit or a mark. So `q` and U+0301 is `q%cc%81`. An accented letter that's one character, such as `é`, is kept.
 
 ## What's proved
 For every description that `Codec.new` accepts, and every key (proved.stet, and the claims in keynames.stet):
@@ -92,6 +97,7 @@ The proofs take the unicode library's word for case and normal forms.
 
 ## What's only tested
 - That paths stay distinct under normalization, alone or with case ignored too, and are listed unchanged. Every character is tried against Unicode 17, and generated keys are stored on a model of the storage.
+- That a character is escaped only for a join or a swap that would happen. Every pair of marks is tried against Unicode 17, and so is each character that can join another, after nearly every character. Apart from Hangul, each pair that joins is also tried with every mark between.
 - That a reserved name is matched in all its cases and normal forms, under six ways of ignoring case. Each character that has another form is tried as a reserved name, apart from most Hangul syllables, and so are short runs of letters and accents.
 - The spellings in the table above, how few marks capitals take, which spare marks are used, and which of the other descriptions are refused.
 - That the format stays the same from one version to the next. tests/format.tests pins the ready-made descriptions, the defaults, the spare marks and every character's spelling. tests/plain_format.tests compares paths with a second, plain version of the format.

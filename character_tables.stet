@@ -130,57 +130,21 @@ pub const irregular_case: [u32] = [
   0x212c, 0xab70, 0xabc0, 0xfb00, 0xfb07, 0xfb13, 0xfb18,
 ]
 
-// Marks that normalization may put in another order.
-pub const reorderable: [u32] = [
-  0x300, 0x34f, 0x350, 0x370, 0x483, 0x488, 0x591, 0x5be, 0x5bf, 0x5c0, 0x5c1, 0x5c3, 0x5c4, 0x5c6,
-  0x5c7, 0x5c8, 0x610, 0x61b, 0x64b, 0x660, 0x670, 0x671, 0x6d6, 0x6dd, 0x6df, 0x6e5, 0x6e7, 0x6e9,
-  0x6ea, 0x6ee, 0x711, 0x712, 0x730, 0x74b, 0x7eb, 0x7f4, 0x816, 0x81a, 0x81b, 0x824, 0x825, 0x828,
-  0x829, 0x82e, 0x859, 0x85c, 0x8d4, 0x8e2, 0x8e3, 0x900, 0x93c, 0x93d, 0x94d, 0x94e, 0x951, 0x955,
-  0x9bc, 0x9bd, 0x9cd, 0x9ce, 0xa3c, 0xa3d, 0xa4d, 0xa4e, 0xabc, 0xabd, 0xacd, 0xace, 0xb3c, 0xb3d,
-  0xb4d, 0xb4e, 0xbcd, 0xbce, 0xc4d, 0xc4e, 0xc55, 0xc57, 0xcbc, 0xcbd, 0xccd, 0xcce, 0xd4d, 0xd4e,
-  0xdca, 0xdcb, 0xe38, 0xe3b, 0xe48, 0xe4c, 0xeb8, 0xeba, 0xec8, 0xecc, 0xf18, 0xf1a, 0xf35, 0xf36,
-  0xf37, 0xf38, 0xf39, 0xf3a, 0xf71, 0xf73, 0xf74, 0xf75, 0xf7a, 0xf7e, 0xf80, 0xf81, 0xf82, 0xf85,
-  0xf86, 0xf88, 0xfc6, 0xfc7, 0x1037, 0x1038, 0x1039, 0x103b, 0x108d, 0x108e, 0x135d, 0x1360,
-  0x1714, 0x1715, 0x1734, 0x1735, 0x17d2, 0x17d3, 0x17dd, 0x17de, 0x18a9, 0x18aa, 0x1939, 0x193c,
-  0x1a17, 0x1a19, 0x1a60, 0x1a61, 0x1a75, 0x1a7d, 0x1a7f, 0x1a80, 0x1ab0, 0x1abe, 0x1b34, 0x1b35,
-  0x1b44, 0x1b45, 0x1b6b, 0x1b74, 0x1baa, 0x1bac, 0x1be6, 0x1be7, 0x1bf2, 0x1bf4, 0x1c37, 0x1c38,
-  0x1cd0, 0x1cd3, 0x1cd4, 0x1ce1, 0x1ce2, 0x1ce9, 0x1ced, 0x1cee, 0x1cf4, 0x1cf5, 0x1cf8, 0x1cfa,
-  0x1dc0, 0x1df6, 0x1dfb, 0x1e00, 0x20d0, 0x20dd, 0x20e1, 0x20e2, 0x20e5, 0x20f1, 0x2cef, 0x2cf2,
-  0x2d7f, 0x2d80, 0x2de0, 0x2e00, 0x302a, 0x3030, 0x3099, 0x309b, 0xa66f, 0xa670, 0xa674, 0xa67e,
-  0xa69e, 0xa6a0, 0xa6f0, 0xa6f2, 0xa806, 0xa807, 0xa8c4, 0xa8c5, 0xa8e0, 0xa8f2, 0xa92b, 0xa92e,
-  0xa953, 0xa954, 0xa9b3, 0xa9b4, 0xa9c0, 0xa9c1, 0xaab0, 0xaab1, 0xaab2, 0xaab5, 0xaab7, 0xaab9,
-  0xaabe, 0xaac0, 0xaac1, 0xaac2, 0xaaf6, 0xaaf7, 0xabed, 0xabee, 0xfb1e, 0xfb1f, 0xfe20, 0xfe30,
-  0x101fd, 0x101fe, 0x102e0, 0x102e1, 0x10376, 0x1037b, 0x10a0d, 0x10a0e, 0x10a0f, 0x10a10, 0x10a38,
-  0x10a3b, 0x10a3f, 0x10a40, 0x10ae5, 0x10ae7, 0x11046, 0x11047, 0x1107f, 0x11080, 0x110b9, 0x110bb,
-  0x11100, 0x11103, 0x11133, 0x11135, 0x11173, 0x11174, 0x111c0, 0x111c1, 0x111ca, 0x111cb, 0x11235,
-  0x11237, 0x112e9, 0x112eb, 0x1133c, 0x1133d, 0x1134d, 0x1134e, 0x11366, 0x1136d, 0x11370, 0x11375,
-  0x11442, 0x11443, 0x11446, 0x11447, 0x114c2, 0x114c4, 0x115bf, 0x115c1, 0x1163f, 0x11640, 0x116b6,
-  0x116b8, 0x1172b, 0x1172c, 0x11c3f, 0x11c40, 0x16af0, 0x16af5, 0x16b30, 0x16b37, 0x1bc9e, 0x1bc9f,
-  0x1d165, 0x1d16a, 0x1d16d, 0x1d173, 0x1d17b, 0x1d183, 0x1d185, 0x1d18c, 0x1d1aa, 0x1d1ae, 0x1d242,
-  0x1d245, 0x1e000, 0x1e007, 0x1e008, 0x1e019, 0x1e01b, 0x1e022, 0x1e023, 0x1e025, 0x1e026, 0x1e02b,
-  0x1e8d0, 0x1e8d7, 0x1e944, 0x1e94b,
-]
-
-// Characters that NFC replaces, or may join to the one before.
-pub const changed_by_nfc: [u32] = [
+// Characters that NFC replaces, and the accents from U+0300 to U+036F that it may join to another.
+pub const unsafe_under_nfc: [u32] = [
   0x300, 0x305, 0x306, 0x30d, 0x30f, 0x310, 0x311, 0x312, 0x313, 0x315, 0x31b, 0x31c, 0x323, 0x329,
   0x32d, 0x32f, 0x330, 0x332, 0x338, 0x339, 0x340, 0x346, 0x374, 0x375, 0x37e, 0x37f, 0x387, 0x388,
-  0x653, 0x656, 0x93c, 0x93d, 0x958, 0x960, 0x9be, 0x9bf, 0x9d7, 0x9d8, 0x9dc, 0x9de, 0x9df, 0x9e0,
-  0xa33, 0xa34, 0xa36, 0xa37, 0xa59, 0xa5c, 0xa5e, 0xa5f, 0xb3e, 0xb3f, 0xb56, 0xb58, 0xb5c, 0xb5e,
-  0xbbe, 0xbbf, 0xbd7, 0xbd8, 0xc56, 0xc57, 0xcc2, 0xcc3, 0xcd5, 0xcd7, 0xd3e, 0xd3f, 0xd57, 0xd58,
-  0xdca, 0xdcb, 0xdcf, 0xdd0, 0xddf, 0xde0, 0xf43, 0xf44, 0xf4d, 0xf4e, 0xf52, 0xf53, 0xf57, 0xf58,
-  0xf5c, 0xf5d, 0xf69, 0xf6a, 0xf73, 0xf74, 0xf75, 0xf77, 0xf78, 0xf79, 0xf81, 0xf82, 0xf93, 0xf94,
-  0xf9d, 0xf9e, 0xfa2, 0xfa3, 0xfa7, 0xfa8, 0xfac, 0xfad, 0xfb9, 0xfba, 0x102e, 0x102f, 0x1161,
-  0x1176, 0x11a8, 0x11c3, 0x1b35, 0x1b36, 0x1f71, 0x1f72, 0x1f73, 0x1f74, 0x1f75, 0x1f76, 0x1f77,
+  0x958, 0x960, 0x9dc, 0x9de, 0x9df, 0x9e0, 0xa33, 0xa34, 0xa36, 0xa37, 0xa59, 0xa5c, 0xa5e, 0xa5f,
+  0xb5c, 0xb5e, 0xf43, 0xf44, 0xf4d, 0xf4e, 0xf52, 0xf53, 0xf57, 0xf58, 0xf5c, 0xf5d, 0xf69, 0xf6a,
+  0xf73, 0xf74, 0xf75, 0xf77, 0xf78, 0xf79, 0xf81, 0xf82, 0xf93, 0xf94, 0xf9d, 0xf9e, 0xfa2, 0xfa3,
+  0xfa7, 0xfa8, 0xfac, 0xfad, 0xfb9, 0xfba, 0x1f71, 0x1f72, 0x1f73, 0x1f74, 0x1f75, 0x1f76, 0x1f77,
   0x1f78, 0x1f79, 0x1f7a, 0x1f7b, 0x1f7c, 0x1f7d, 0x1f7e, 0x1fbb, 0x1fbc, 0x1fbe, 0x1fbf, 0x1fc9,
   0x1fca, 0x1fcb, 0x1fcc, 0x1fd3, 0x1fd4, 0x1fdb, 0x1fdc, 0x1fe3, 0x1fe4, 0x1feb, 0x1fec, 0x1fee,
   0x1ff0, 0x1ff9, 0x1ffa, 0x1ffb, 0x1ffc, 0x1ffd, 0x1ffe, 0x2126, 0x2127, 0x212a, 0x212c, 0x2329,
-  0x232b, 0x2adc, 0x2add, 0x3099, 0x309b, 0xf900, 0xfa0e, 0xfa10, 0xfa11, 0xfa12, 0xfa13, 0xfa15,
-  0xfa1f, 0xfa20, 0xfa21, 0xfa22, 0xfa23, 0xfa25, 0xfa27, 0xfa2a, 0xfa6e, 0xfa70, 0xfada, 0xfb1d,
-  0xfb1e, 0xfb1f, 0xfb20, 0xfb2a, 0xfb37, 0xfb38, 0xfb3d, 0xfb3e, 0xfb3f, 0xfb40, 0xfb42, 0xfb43,
-  0xfb45, 0xfb46, 0xfb4f, 0x110ba, 0x110bb, 0x11127, 0x11128, 0x1133e, 0x1133f, 0x11357, 0x11358,
-  0x114b0, 0x114b1, 0x114ba, 0x114bb, 0x114bd, 0x114be, 0x115af, 0x115b0, 0x1d15e, 0x1d165, 0x1d1bb,
-  0x1d1c1, 0x2f800, 0x2fa1e,
+  0x232b, 0x2adc, 0x2add, 0xf900, 0xfa0e, 0xfa10, 0xfa11, 0xfa12, 0xfa13, 0xfa15, 0xfa1f, 0xfa20,
+  0xfa21, 0xfa22, 0xfa23, 0xfa25, 0xfa27, 0xfa2a, 0xfa6e, 0xfa70, 0xfada, 0xfb1d, 0xfb1e, 0xfb1f,
+  0xfb20, 0xfb2a, 0xfb37, 0xfb38, 0xfb3d, 0xfb3e, 0xfb3f, 0xfb40, 0xfb42, 0xfb43, 0xfb45, 0xfb46,
+  0xfb4f, 0x1d15e, 0x1d165, 0x1d1bb, 0x1d1c1, 0x2f800, 0x2fa1e,
 ]
 
 // Characters that NFD replaces.
@@ -222,6 +186,196 @@ pub const changed_by_nfd: [u32] = [
   0xfb4f, 0x1109a, 0x1109b, 0x1109c, 0x1109d, 0x110ab, 0x110ac, 0x1112e, 0x11130, 0x1134b, 0x1134d,
   0x114bb, 0x114bd, 0x114be, 0x114bf, 0x115ba, 0x115bc, 0x1d15e, 0x1d165, 0x1d1bb, 0x1d1c1, 0x2f800,
   0x2fa1e,
+]
+
+// The code points at which the canonical combining class changes.
+pub const class_edges: [u32] = [
+  0x300, 0x315, 0x316, 0x31a, 0x31b, 0x31c, 0x321, 0x323, 0x327, 0x329, 0x334, 0x339, 0x33d, 0x345,
+  0x346, 0x347, 0x34a, 0x34d, 0x34f, 0x350, 0x353, 0x357, 0x358, 0x359, 0x35b, 0x35c, 0x35d, 0x35f,
+  0x360, 0x362, 0x363, 0x370, 0x483, 0x488, 0x591, 0x592, 0x596, 0x597, 0x59a, 0x59b, 0x59c, 0x5a2,
+  0x5a8, 0x5aa, 0x5ab, 0x5ad, 0x5ae, 0x5af, 0x5b0, 0x5b1, 0x5b2, 0x5b3, 0x5b4, 0x5b5, 0x5b6, 0x5b7,
+  0x5b8, 0x5b9, 0x5bb, 0x5bc, 0x5bd, 0x5be, 0x5bf, 0x5c0, 0x5c1, 0x5c2, 0x5c3, 0x5c4, 0x5c5, 0x5c6,
+  0x5c7, 0x5c8, 0x610, 0x618, 0x619, 0x61a, 0x61b, 0x64b, 0x64c, 0x64d, 0x64e, 0x64f, 0x650, 0x651,
+  0x652, 0x653, 0x655, 0x657, 0x65c, 0x65d, 0x65f, 0x660, 0x670, 0x671, 0x6d6, 0x6dd, 0x6df, 0x6e3,
+  0x6e4, 0x6e5, 0x6e7, 0x6e9, 0x6ea, 0x6eb, 0x6ed, 0x6ee, 0x711, 0x712, 0x730, 0x731, 0x732, 0x734,
+  0x735, 0x737, 0x73a, 0x73b, 0x73d, 0x73e, 0x73f, 0x742, 0x743, 0x744, 0x745, 0x746, 0x747, 0x748,
+  0x749, 0x74b, 0x7eb, 0x7f2, 0x7f3, 0x7f4, 0x816, 0x81a, 0x81b, 0x824, 0x825, 0x828, 0x829, 0x82e,
+  0x859, 0x85c, 0x8d4, 0x8e2, 0x8e3, 0x8e4, 0x8e6, 0x8e7, 0x8e9, 0x8ea, 0x8ed, 0x8f0, 0x8f1, 0x8f2,
+  0x8f3, 0x8f6, 0x8f7, 0x8f9, 0x8fb, 0x900, 0x93c, 0x93d, 0x94d, 0x94e, 0x951, 0x952, 0x953, 0x955,
+  0x9bc, 0x9bd, 0x9cd, 0x9ce, 0xa3c, 0xa3d, 0xa4d, 0xa4e, 0xabc, 0xabd, 0xacd, 0xace, 0xb3c, 0xb3d,
+  0xb4d, 0xb4e, 0xbcd, 0xbce, 0xc4d, 0xc4e, 0xc55, 0xc56, 0xc57, 0xcbc, 0xcbd, 0xccd, 0xcce, 0xd4d,
+  0xd4e, 0xdca, 0xdcb, 0xe38, 0xe3a, 0xe3b, 0xe48, 0xe4c, 0xeb8, 0xeba, 0xec8, 0xecc, 0xf18, 0xf1a,
+  0xf35, 0xf36, 0xf37, 0xf38, 0xf39, 0xf3a, 0xf71, 0xf72, 0xf73, 0xf74, 0xf75, 0xf7a, 0xf7e, 0xf80,
+  0xf81, 0xf82, 0xf84, 0xf85, 0xf86, 0xf88, 0xfc6, 0xfc7, 0x1037, 0x1038, 0x1039, 0x103b, 0x108d,
+  0x108e, 0x135d, 0x1360, 0x1714, 0x1715, 0x1734, 0x1735, 0x17d2, 0x17d3, 0x17dd, 0x17de, 0x18a9,
+  0x18aa, 0x1939, 0x193a, 0x193b, 0x193c, 0x1a17, 0x1a18, 0x1a19, 0x1a60, 0x1a61, 0x1a75, 0x1a7d,
+  0x1a7f, 0x1a80, 0x1ab0, 0x1ab5, 0x1abb, 0x1abd, 0x1abe, 0x1b34, 0x1b35, 0x1b44, 0x1b45, 0x1b6b,
+  0x1b6c, 0x1b6d, 0x1b74, 0x1baa, 0x1bac, 0x1be6, 0x1be7, 0x1bf2, 0x1bf4, 0x1c37, 0x1c38, 0x1cd0,
+  0x1cd3, 0x1cd4, 0x1cd5, 0x1cda, 0x1cdc, 0x1ce0, 0x1ce1, 0x1ce2, 0x1ce9, 0x1ced, 0x1cee, 0x1cf4,
+  0x1cf5, 0x1cf8, 0x1cfa, 0x1dc0, 0x1dc2, 0x1dc3, 0x1dca, 0x1dcb, 0x1dcd, 0x1dce, 0x1dcf, 0x1dd0,
+  0x1dd1, 0x1df6, 0x1dfb, 0x1dfc, 0x1dfd, 0x1dfe, 0x1dff, 0x1e00, 0x20d0, 0x20d2, 0x20d4, 0x20d8,
+  0x20db, 0x20dd, 0x20e1, 0x20e2, 0x20e5, 0x20e7, 0x20e8, 0x20e9, 0x20ea, 0x20ec, 0x20f0, 0x20f1,
+  0x2cef, 0x2cf2, 0x2d7f, 0x2d80, 0x2de0, 0x2e00, 0x302a, 0x302b, 0x302c, 0x302d, 0x302e, 0x3030,
+  0x3099, 0x309b, 0xa66f, 0xa670, 0xa674, 0xa67e, 0xa69e, 0xa6a0, 0xa6f0, 0xa6f2, 0xa806, 0xa807,
+  0xa8c4, 0xa8c5, 0xa8e0, 0xa8f2, 0xa92b, 0xa92e, 0xa953, 0xa954, 0xa9b3, 0xa9b4, 0xa9c0, 0xa9c1,
+  0xaab0, 0xaab1, 0xaab2, 0xaab4, 0xaab5, 0xaab7, 0xaab9, 0xaabe, 0xaac0, 0xaac1, 0xaac2, 0xaaf6,
+  0xaaf7, 0xabed, 0xabee, 0xfb1e, 0xfb1f, 0xfe20, 0xfe27, 0xfe2e, 0xfe30, 0x101fd, 0x101fe, 0x102e0,
+  0x102e1, 0x10376, 0x1037b, 0x10a0d, 0x10a0e, 0x10a0f, 0x10a10, 0x10a38, 0x10a39, 0x10a3a, 0x10a3b,
+  0x10a3f, 0x10a40, 0x10ae5, 0x10ae6, 0x10ae7, 0x11046, 0x11047, 0x1107f, 0x11080, 0x110b9, 0x110ba,
+  0x110bb, 0x11100, 0x11103, 0x11133, 0x11135, 0x11173, 0x11174, 0x111c0, 0x111c1, 0x111ca, 0x111cb,
+  0x11235, 0x11236, 0x11237, 0x112e9, 0x112ea, 0x112eb, 0x1133c, 0x1133d, 0x1134d, 0x1134e, 0x11366,
+  0x1136d, 0x11370, 0x11375, 0x11442, 0x11443, 0x11446, 0x11447, 0x114c2, 0x114c3, 0x114c4, 0x115bf,
+  0x115c0, 0x115c1, 0x1163f, 0x11640, 0x116b6, 0x116b7, 0x116b8, 0x1172b, 0x1172c, 0x11c3f, 0x11c40,
+  0x16af0, 0x16af5, 0x16b30, 0x16b37, 0x1bc9e, 0x1bc9f, 0x1d165, 0x1d167, 0x1d16a, 0x1d16d, 0x1d16e,
+  0x1d173, 0x1d17b, 0x1d183, 0x1d185, 0x1d18a, 0x1d18c, 0x1d1aa, 0x1d1ae, 0x1d242, 0x1d245, 0x1e000,
+  0x1e007, 0x1e008, 0x1e019, 0x1e01b, 0x1e022, 0x1e023, 0x1e025, 0x1e026, 0x1e02b, 0x1e8d0, 0x1e8d7,
+  0x1e944, 0x1e94a, 0x1e94b,
+]
+
+// The class before the first of those, and then from each one on.
+pub const classes: [u8] = [
+  0, 230, 232, 220, 232, 216, 220, 202, 220, 202, 220, 1, 220, 230, 240, 230, 220, 230, 220, 0, 230,
+  220, 230, 232, 220, 230, 233, 234, 233, 234, 233, 230, 0, 230, 0, 220, 230, 220, 230, 222, 220,
+  230, 220, 230, 220, 230, 222, 228, 230, 10, 11, 12, 13, 14, 15, 16, 17, 18, 19, 20, 21, 22, 0, 23,
+  0, 24, 25, 0, 230, 220, 0, 18, 0, 230, 30, 31, 32, 0, 27, 28, 29, 30, 31, 32, 33, 34, 230, 220,
+  230, 220, 230, 220, 0, 35, 0, 230, 0, 230, 220, 230, 0, 230, 0, 220, 230, 220, 0, 36, 0, 230, 220,
+  230, 220, 230, 220, 230, 220, 230, 220, 230, 220, 230, 220, 230, 220, 230, 220, 230, 0, 230, 220,
+  230, 0, 230, 0, 230, 0, 230, 0, 230, 0, 220, 0, 230, 0, 220, 230, 220, 230, 220, 230, 220, 27, 28,
+  29, 230, 220, 230, 220, 230, 0, 7, 0, 9, 0, 230, 220, 230, 0, 7, 0, 9, 0, 7, 0, 9, 0, 7, 0, 9, 0,
+  7, 0, 9, 0, 9, 0, 9, 0, 84, 91, 0, 7, 0, 9, 0, 9, 0, 9, 0, 103, 9, 0, 107, 0, 118, 0, 122, 0, 220,
+  0, 220, 0, 220, 0, 216, 0, 129, 130, 0, 132, 0, 130, 0, 130, 0, 230, 9, 0, 230, 0, 220, 0, 7, 0,
+  9, 0, 220, 0, 230, 0, 9, 0, 9, 0, 9, 0, 230, 0, 228, 0, 222, 230, 220, 0, 230, 220, 0, 9, 0, 230,
+  0, 220, 0, 230, 220, 230, 220, 0, 7, 0, 9, 0, 230, 220, 230, 0, 9, 0, 7, 0, 9, 0, 7, 0, 230, 0, 1,
+  220, 230, 220, 230, 0, 1, 0, 220, 0, 230, 0, 230, 0, 230, 220, 230, 220, 230, 234, 214, 220, 202,
+  230, 0, 230, 233, 220, 230, 220, 0, 230, 1, 230, 1, 230, 0, 230, 0, 1, 230, 220, 230, 1, 220, 230,
+  0, 230, 0, 9, 0, 230, 0, 218, 228, 232, 222, 224, 0, 8, 0, 230, 0, 230, 0, 230, 0, 230, 0, 9, 0,
+  9, 0, 230, 0, 220, 0, 9, 0, 7, 0, 9, 0, 230, 0, 230, 220, 0, 230, 0, 230, 0, 230, 0, 9, 0, 9, 0,
+  26, 0, 230, 220, 230, 0, 220, 0, 220, 0, 230, 0, 220, 0, 230, 0, 230, 1, 220, 0, 9, 0, 230, 220,
+  0, 9, 0, 9, 0, 9, 7, 0, 230, 0, 9, 0, 7, 0, 9, 0, 7, 0, 9, 7, 0, 7, 9, 0, 7, 0, 9, 0, 230, 0, 230,
+  0, 9, 0, 7, 0, 9, 7, 0, 9, 7, 0, 9, 0, 9, 7, 0, 9, 0, 9, 0, 1, 0, 230, 0, 1, 0, 216, 1, 0, 226,
+  216, 0, 220, 0, 230, 220, 0, 230, 0, 230, 0, 230, 0, 230, 0, 230, 0, 230, 0, 230, 0, 220, 0, 230,
+  7, 0,
+]
+
+// The pairs that NFC joins, in rising order, leaving out Hangul and accents up to U+036F.
+pub const joining_pairs: [(u32, u32)] = [
+  (0x622, 0x655),
+  (0x623, 0x655),
+  (0x627, 0x653),
+  (0x627, 0x654),
+  (0x627, 0x655),
+  (0x648, 0x654),
+  (0x64a, 0x654),
+  (0x6c1, 0x654),
+  (0x6d2, 0x654),
+  (0x6d5, 0x654),
+  (0x928, 0x93c),
+  (0x930, 0x93c),
+  (0x933, 0x93c),
+  (0x9c7, 0x9be),
+  (0x9c7, 0x9d7),
+  (0xb47, 0xb3e),
+  (0xb47, 0xb56),
+  (0xb47, 0xb57),
+  (0xb92, 0xbd7),
+  (0xbc6, 0xbbe),
+  (0xbc6, 0xbd7),
+  (0xbc7, 0xbbe),
+  (0xc46, 0xc56),
+  (0xcbf, 0xcd5),
+  (0xcc6, 0xcc2),
+  (0xcc6, 0xcd5),
+  (0xcc6, 0xcd6),
+  (0xcca, 0xcd5),
+  (0xd46, 0xd3e),
+  (0xd46, 0xd57),
+  (0xd47, 0xd3e),
+  (0xdd9, 0xdca),
+  (0xdd9, 0xdcf),
+  (0xdd9, 0xddf),
+  (0xddc, 0xdca),
+  (0x1025, 0x102e),
+  (0x1b05, 0x1b35),
+  (0x1b07, 0x1b35),
+  (0x1b09, 0x1b35),
+  (0x1b0b, 0x1b35),
+  (0x1b0d, 0x1b35),
+  (0x1b11, 0x1b35),
+  (0x1b3a, 0x1b35),
+  (0x1b3c, 0x1b35),
+  (0x1b3e, 0x1b35),
+  (0x1b3f, 0x1b35),
+  (0x1b42, 0x1b35),
+  (0x3046, 0x3099),
+  (0x304b, 0x3099),
+  (0x304d, 0x3099),
+  (0x304f, 0x3099),
+  (0x3051, 0x3099),
+  (0x3053, 0x3099),
+  (0x3055, 0x3099),
+  (0x3057, 0x3099),
+  (0x3059, 0x3099),
+  (0x305b, 0x3099),
+  (0x305d, 0x3099),
+  (0x305f, 0x3099),
+  (0x3061, 0x3099),
+  (0x3064, 0x3099),
+  (0x3066, 0x3099),
+  (0x3068, 0x3099),
+  (0x306f, 0x3099),
+  (0x306f, 0x309a),
+  (0x3072, 0x3099),
+  (0x3072, 0x309a),
+  (0x3075, 0x3099),
+  (0x3075, 0x309a),
+  (0x3078, 0x3099),
+  (0x3078, 0x309a),
+  (0x307b, 0x3099),
+  (0x307b, 0x309a),
+  (0x309d, 0x3099),
+  (0x30a6, 0x3099),
+  (0x30ab, 0x3099),
+  (0x30ad, 0x3099),
+  (0x30af, 0x3099),
+  (0x30b1, 0x3099),
+  (0x30b3, 0x3099),
+  (0x30b5, 0x3099),
+  (0x30b7, 0x3099),
+  (0x30b9, 0x3099),
+  (0x30bb, 0x3099),
+  (0x30bd, 0x3099),
+  (0x30bf, 0x3099),
+  (0x30c1, 0x3099),
+  (0x30c4, 0x3099),
+  (0x30c6, 0x3099),
+  (0x30c8, 0x3099),
+  (0x30cf, 0x3099),
+  (0x30cf, 0x309a),
+  (0x30d2, 0x3099),
+  (0x30d2, 0x309a),
+  (0x30d5, 0x3099),
+  (0x30d5, 0x309a),
+  (0x30d8, 0x3099),
+  (0x30d8, 0x309a),
+  (0x30db, 0x3099),
+  (0x30db, 0x309a),
+  (0x30ef, 0x3099),
+  (0x30f0, 0x3099),
+  (0x30f1, 0x3099),
+  (0x30f2, 0x3099),
+  (0x30fd, 0x3099),
+  (0x11099, 0x110ba),
+  (0x1109b, 0x110ba),
+  (0x110a5, 0x110ba),
+  (0x11131, 0x11127),
+  (0x11132, 0x11127),
+  (0x11347, 0x1133e),
+  (0x11347, 0x11357),
+  (0x114b9, 0x114b0),
+  (0x114b9, 0x114ba),
+  (0x114b9, 0x114bd),
+  (0x115b8, 0x115af),
+  (0x115b9, 0x115af),
 ]
 
 // Runs of capitals: the first, the last, the step, and the distance to each small letter.

@@ -9,17 +9,39 @@ pub fn is_visible(c: Char) -> Bool {
 // Whether storages disagree about a character's case, or fold it together with more than one other.
 pub fn has_irregular_case(c: Char) -> Bool { not is_ascii(c) and is_in(tables.irregular_case, c) }
 
-// Whether NFC replaces a character, or may join it to the one before.
-pub fn is_changed_by_nfc(c: Char) -> Bool { not is_ascii(c) and is_in(tables.changed_by_nfc, c) }
+// Whether NFC replaces a character, or it's an accent that can join some character. Those are the
+// only ones that could join ASCII, such as a hex digit or a mark.
+pub fn is_unsafe_under_nfc(c: Char) -> Bool {
+  not is_ascii(c) and is_in(tables.unsafe_under_nfc, c)
+}
 
 pub fn is_changed_by_nfd(c: Char) -> Bool { not is_ascii(c) and is_in(tables.changed_by_nfd, c) }
 
-// Whether normalization may swap a character with a neighbor that's reorderable too.
-pub fn is_reorderable(c: Char) -> Bool { not is_ascii(c) and is_in(tables.reorderable, c) }
+// Normalization sorts each run of combining marks by this. It's 0 for whatever never moves.
+pub fn combining_class(c: Char) -> u8 {
+  if is_ascii(c) { 0 } else { tables.classes[edges_up_to(tables.class_edges, c)] }
+}
+
+// Whether NFC changes two characters that are side by side, if neither is unsafe under it and
+// `base` has the class 0.
+pub fn joins(base: Char, next: Char) -> Bool {
+  match next {
+    // A Hangul vowel joins a leading consonant, and a final consonant a syllable that has none.
+    '\u{1161}'..='\u{1175}' => base is '\u{1100}'..='\u{1112}'
+    '\u{11a8}'..='\u{11c2}' => base is '\u{ac00}'..='\u{d7a3}' and (Int(base) - 0xac00) % 28 == 0
+    else => not is_ascii(next) and is_joining_pair((u32(base), u32(next)))
+  }
+}
+
+fn is_joining_pair(pair: (u32, u32)) -> Bool {
+  tables.joining_pairs.get(tables.joining_pairs.partition_point(other => other < pair)) == pair
+}
 
 pub fn is_ascii(c: Char) -> Bool { Int(c) < 128 }
 
-fn is_in(set: [u32], c: Char) -> Bool { set.partition_point(edge => edge <= u32(c)) % 2 == 1 }
+fn is_in(set: [u32], c: Char) -> Bool { edges_up_to(set, c) % 2 == 1 }
+
+fn edges_up_to(edges: [u32], c: Char) -> Size { edges.partition_point(edge => edge <= u32(c)) }
 
 // A letter in both of its cases.
 pub data Letter { small: Char, capital: Char }

@@ -162,7 +162,7 @@ test "the two ways to write an accent stay apart on a storage that takes them to
   expect decomposing.encode("cafe\u{301}") == "cafe\u{301}"
 }
 
-test "a combining mark is kept, unless it could be swapped with the one before" {
+test "a combining mark is kept, unless it would be swapped with the one before" {
   codec = Codec.new(Storage { non_ascii: :normalization_ignored })
   for key in ["नमस्ते", "น้ำ", "한국어"] { expect codec.encode(key) == key }
   expect codec.encode("x\u{305}\u{316}") == "x\u{305}%cc%96"

@@ -3,7 +3,7 @@
 // A byte that can't be written is an escape, such as %2f. Where case is ignored, all letters are
 // written in one case, and the capital mark says which were capitals: `^read^me` is ReadMe, and
 // `^^readme^.md` is README.md.
-import ./alphabet { Alphabet, Symbol }
+import ./alphabet { Alphabet, Neighbors, Symbol }
 import ./proofs/text { char_of }
 
 part proofs/spelling
@@ -50,7 +50,7 @@ fn symbols_of(alphabet: Alphabet, key: [u8]) -> List<Symbol> {
   claim bytes_of_all(alphabet, result) == key
   claim every i, symbol in result { is_sound(alphabet, symbol, i == result.size - 1) }
 
-  var symbols = List<Symbol>(), at = 0
+  var symbols = List<Symbol>(), at = 0, neighbors = Neighbors {}
   while at < key.size {
     // The symbols so far stand for the bytes that have been passed.
     invariant 0 <= at <= key.size and bytes_of_all(alphabet, symbols) == key[..at]
@@ -58,28 +58,30 @@ fn symbols_of(alphabet: Alphabet, key: [u8]) -> List<Symbol> {
       is_sound(alphabet, symbol, at == key.size and i == symbols.size - 1)
     }
 
-    (symbol, size) = next_symbol(alphabet, key[at..], symbols.last())
+    (symbol, size, next) = next_symbol(alphabet, key[at..], neighbors)
     symbols.push(symbol)
+    neighbors = next
     at += size
   }
 
   symbols
 }
 
-// Returns the symbol for the start of `rest`, and how many bytes it stands for. When a character's
-// first byte is escaped, the others aren't UTF-8 without it, so they're escaped in their turn.
-fn next_symbol(alphabet: Alphabet, rest: [u8], previous: Symbol?) -> (Symbol, Size) {
+// Returns the symbol for the start of `rest`, how many bytes it stands for, and the next one's
+// neighbors. When a character's first byte is escaped, the others aren't UTF-8 without it, so
+// they're escaped in their turn.
+fn next_symbol(alphabet: Alphabet, rest: [u8], before: Neighbors) -> (Symbol, Size, Neighbors) {
   require not rest.is_empty()
 
   claim 1 <= result.1 <= rest.size and bytes_of(alphabet, result.0) == rest[..result.1]
   claim is_sound(alphabet, result.0, result.1 == rest.size)
 
-  escape = (Symbol.escaped(rest[0]), 1)
+  escape = (Symbol.escaped(rest[0]), 1, Neighbors {})
   (c, size) = rest.decode_char(0) else return escape
   prove Int(c) == utf8_point(rest, 0)
-  if previous is some(:plain(before)) and alphabet.may_reorder(before, c) { return escape }
   symbol = alphabet.symbol_for(c, is_last: size == rest.size) else return escape
-  (symbol, size)
+  neighbors = alphabet.neighbors_after(before, symbol) else return escape
+  (symbol, size, neighbors)
 }
 
 // Counts, from each symbol on, the capitals that come before the next small letter.

@@ -2,6 +2,7 @@
 # Prints character_tables.stet, to show where its numbers came from. The tables are part of the
 # format, so they must never be made again from other data.
 use v5.36;
+use Unicode::Normalize qw(NFC getCombinClass);
 use Unicode::UCD;
 
 Unicode::UCD::UnicodeVersion() eq '14.0.0' or die "this needs Perl 5.36's Unicode 14 data\n";
@@ -13,6 +14,8 @@ my %is_visible = map { $_ => 1 } @visible;
 
 sub is_small_form($c) { fc($c) eq $c && lc($c) eq $c && lc(uc $c) eq $c }
 sub is_capital($c) { lc($c) ne $c && $is_visible{lc $c} && is_small_form(lc $c) && uc(lc $c) eq $c }
+sub is_joining($c) { $c =~ /\p{NFC_Quick_Check=Maybe}/ }
+sub is_accent($c) { $c =~ /[\x{300}-\x{36f}]/ }
 
 sub print_list($comment, $name, $type, @items) {
   print "\n// $comment\npub const $name: [$type] = [\n";
@@ -46,12 +49,29 @@ print_set('Letters, marks, numbers, punctuation and symbols, apart from invisibl
   'visible', @visible);
 print_set('Characters such as U+00DF (sharp s), whose cases are not a simple pair.',
   'irregular_case', grep { !is_small_form($_) && !is_capital($_) } @visible);
-print_set('Marks that normalization may put in another order.',
-  'reorderable', grep { /\P{Canonical_Combining_Class=0}/ } @visible);
-print_set('Characters that NFC replaces, or may join to the one before.',
-  'changed_by_nfc', grep { /\P{NFC_Quick_Check=Yes}/ } @visible);
+print_set('Characters that NFC replaces, and the accents from U+0300 to U+036F that it may join to another.',
+  'unsafe_under_nfc', grep { /\p{NFC_Quick_Check=No}/ || is_joining($_) && is_accent($_) } @visible);
 print_set('Characters that NFD replaces.',
   'changed_by_nfd', grep { /\P{NFD_Quick_Check=Yes}/ } @visible);
+
+my (@class_edges, @classes);
+for my $code (0x80 .. 0x10ffff) {
+  my $class = $is_visible{chr $code} ? getCombinClass($code) : 0;
+  if ($class != ($classes[-1] // 0)) { push @class_edges, $code; push @classes, $class }
+}
+print_list('The code points at which the canonical combining class changes.',
+  'class_edges', 'u32', map { sprintf '0x%x', $_ } @class_edges);
+print_list('The class before the first of those, and then from each one on.',
+  'classes', 'u8', 0, @classes);
+
+my @signs = grep { is_joining($_) && !is_accent($_) && !/\p{Hangul}/ } @visible;
+my @pairs;
+for my $base (grep { getCombinClass(ord) == 0 && NFC($_) eq $_ } @visible) {
+  my @joined = grep { NFC("$base$_") ne "$base$_" } @signs;
+  push @pairs, map { sprintf '(0x%x, 0x%x)', ord $base, ord } @joined;
+}
+print_list('The pairs that NFC joins, in rising order, leaving out Hangul and accents up to U+036F.',
+  'joining_pairs', '(u32, u32)', @pairs);
 
 my @runs;
 for my $capital (grep { is_capital($_) } @visible) {

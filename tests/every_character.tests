@@ -3,9 +3,10 @@ import keynames { Codec, NonAscii, Storage }
 import unicode
 import ./samples { all_characters, joining_characters }
 
-// Every character that can appear in a path.
+// Every character that can appear in a path. The spaces keep each from being escaped for the last.
 fn written_characters(storage: Storage) -> Set<Char> {
-  Set.of(Codec.new(storage).encode(Text.from_chars(all_characters())).char_list())
+  key = Text.from_chars(all_characters().flat_map(c => [c, ' ']))
+  Set.of(Codec.new(storage).encode(key).char_list())
 }
 
 test "every character comes back from its path" {

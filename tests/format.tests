@@ -77,11 +77,11 @@ fn fingerprint(storage: Storage, key: Str) -> Text {
 test "each character is spelled as it was" {
   key = Text.from_chars(all_characters())
   expect fingerprint(keynames.linux, key) == "2f40b6652ca186ae"
-  expect fingerprint(keynames.macos, key) == "04a7e681f7776ac8"
+  expect fingerprint(keynames.macos, key) == "99aab88043c14480"
   expect fingerprint(keynames.windows, key) == "d58552ad1ca939e5"
-  expect fingerprint(keynames.portable, key) == "dd16a081793bf5a9"
+  expect fingerprint(keynames.portable, key) == "8e3f42a4b0524e99"
   expect fingerprint(Storage { case: :uppercased }, key) == "2531cb5971629b15"
-  expect fingerprint(Storage { non_ascii: :decomposed }, key) == "66fe0dfd1ae8eea4"
+  expect fingerprint(Storage { non_ascii: :decomposed }, key) == "ed04a0be03f60d53"
 }
 
 // U+0305 is a mark that's kept here, so it shows whether the next character could swap with it.
@@ -89,7 +89,7 @@ test "each character is spelled as it was" {
 test "each character is spelled as it was after a combining mark" {
   set_time_limit(120s)
   key = all_characters().map(c => "\u{305}{c} ").join("")
-  expect fingerprint(Storage { case: :sensitive }, key) == "8185dacca221e709"
+  expect fingerprint(Storage { case: :sensitive }, key) == "d8a924f036bab74e"
   expect fingerprint(Storage { case: :sensitive, non_ascii: :decomposed }, key)
-    == "dd3d315341d943e4"
+    == "a6d98cb33c3b0a4f"
 }

@@ -43,6 +43,7 @@ test "the paths that README.md shows" {
   expect codec.encode("Reports/Q3: DRAFT.txt") == "^reports%2f^^q3%3a draft^.txt"
   expect codec.encode("notes (東京).txt") == "notes (東京).txt"
   expect codec.encode("a/b?") == "a%2fb%3f"
+  expect codec.encode("বাংলা") == "বাংলা"
   expect codec.encode("ReadMe") == "^read^me"
   expect codec.encode("MAX_SIZE.md") == "^^max_size^.md"
   expect codec.encode("nul.txt") == "+nul.txt"
