@@ -101,4 +101,5 @@ The proofs take the unicode library's word for case and normal forms.
 - That a reserved name is matched in all its cases and normal forms, under six ways of ignoring case. Each character that has another form is tried as a reserved name, apart from most Hangul syllables, and so are short runs of letters and accents.
 - The spellings in the table above, how few marks capitals take, which spare marks are used, and which of the other descriptions are refused.
 - That the format stays the same from one version to the next. tests/format.tests pins the ready-made descriptions, the defaults, the spare marks and every character's spelling. tests/plain_format.tests compares paths with a second, plain version of the format.
+- That a key of one letter and a million marks is encoded and decoded in good time.
 - That the four ready-made descriptions suit their systems. tests/systems.tests judges their paths by each system's rules, written out separately. Those rules weren't checked on macOS or Windows: paths have only been tried on a real Linux file system.

@@ -93,3 +93,16 @@ test "each character is spelled as it was after a combining mark" {
   expect fingerprint(Storage { case: :sensitive, non_ascii: :decomposed }, key)
     == "a6d98cb33c3b0a4f"
 }
+
+// Nearly every mark would swap with U+0334. The others are a Hangul vowel and a final consonant.
+test "each character has the same effect on the next as it had" {
+  set_time_limit(120s)
+  (next, expected) = each(
+    ("\u{334}", "9fccd527c2b2d534"),
+    ("\u{1161}", "eb7efff5c99aa8ba"),
+    ("\u{11a8}", "b574683721db3c80"),
+  )
+
+  key = all_characters().map(c => "{c}{next} ").join("")
+  expect fingerprint(Storage { case: :sensitive }, key) == expected
+}
