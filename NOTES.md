@@ -4,6 +4,8 @@
 None.
 
 ## Rules that must always hold
+Each holds with any separator, and with none.
+
 1. I get every key back exactly from its path.
 2. My storage accepts every path: no name has a forbidden character, is reserved or is too long, and no path leaves my folder. This promises nothing about the length of a whole path.
 3. Two of my keys never share a file, however my storage compares names, and its normalization never changes a path. Both hold whichever marks my description ends up with.
@@ -11,6 +13,9 @@ None.
 5. A file that isn't spelled exactly as the package would spell it is never taken for one of my keys.
 6. A key's path depends only on the key and my description of the storage, so files that I wrote last year still decode.
 7. Where normalization is ignored or names are decomposed, no character is escaped for a join or a swap that wouldn't happen, apart from the accents that README.md names.
+8. A prefix's folder holds exactly the keys that start with that prefix, however my storage compares names. The path of a prefix followed by any key is the prefix's folder, a slash, and that key's own path, so renaming the folder renames them all.
+9. No folder in any key's path is called foreign.
+10. Time stays in proportion to the key's length, even for a million separators.
 
 ## Other rules that a user would notice
 - Control and format characters, those that Unicode calls default-ignorable, spaces other than U+0020, U+FFFD, private-use characters and any added after Unicode 9 are always escaped. A symbol that only looks blank, such as U+2800, is kept.
@@ -20,5 +25,8 @@ None.
 - A listed name has to match byte for byte. One in another case or normal form is a stray, even if the storage would open it for the key.
 - Where case and normalization are both ignored, a reserved name is folded in both NFC and NFD, which can differ for a Greek iota subscript.
 - A usual mark is replaced if the storage forbids it in any position, or reserves a name that starts with it. The first usable one of `=_-!@,#$&;zqjxkvwy` takes its place.
-- A description is refused if its limit is under 3 bytes, if it forbids a hex digit inside or at the end of a name, or if it leaves too few characters for marks.
+- The separator is matched exactly, so with `x` the key `aXb` has one part. It's never written for itself, so the storage may forbid it, and it may be a mark, a dot or a control character without changing which marks are used.
+- A folder's path has to match byte for byte too. The empty path is foreign, and so is one with a slash at either end, so don't ask about the top itself.
+- A piece is judged only by its ending and its place, so a foreign folder named `c++` is a piece. The files in it are still strays.
+- A description is refused if its limit is under 3 bytes, if its separator isn't ASCII, if it forbids a hex digit inside or at the end of a name, or if it leaves too few characters for marks.
 - `windows` and `portable` escape `~`, which could spell another file's short alias. They keep keys off `desktop.ini`, `thumbs.db` and names that start with `$`, but not off `pagefile.sys` or `System Volume Information`, which are only at the top of a drive. `macos` and `portable` keep keys off names that start with a dot, such as `.DS_Store`.
