@@ -9,13 +9,16 @@ const spare_marks: Str = "=_-!@,#$&;zqjxkvwy"
 pub type Alphabet {
   // Its reserved names are in the form that they'd be written in.
   pub readonly storage: Storage,
-  // Comes before the two hex digits of a byte that can't be written as it is.
+  // Comes before the two hex digits of a byte that can't be written as it is. At the end of a name,
+  // it tells a file from a folder.
   pub readonly escape_mark: Ascii,
-  // Stands for nothing. It ends a folder's name, and starts a name that would be refused without
-  // it.
+  // Stands for nothing. It ends each piece of a long name, and starts a name that would be refused
+  // without it.
   pub readonly joiner: Ascii,
   // Says which letters are capitals. A storage that tells the cases apart doesn't need one.
   pub readonly capital_mark: Ascii?,
+  // The byte that a key is split into parts at.
+  pub readonly separator: Ascii?,
 }
   claim @storage.max_name_bytes >= min_name_limit
   claim every value in 0..16 {
@@ -51,7 +54,13 @@ pub fn Alphabet.new(described: Storage) -> Alphabet fails Unusable {
     choose_mark(storage, '^', [escape_mark, joiner])
   }
 
-  Alphabet { storage, escape_mark, joiner, capital_mark }
+  Alphabet { storage, escape_mark, joiner, capital_mark, separator: separator_of(described) }
+}
+
+fn separator_of(storage: Storage) -> Ascii? fails Unusable {
+  separator = storage.separator else return none
+  if not characters.is_ascii(separator) { fail :separator_not_ascii }
+  Ascii(Int(separator))
 }
 
 fn choose_mark(storage: Storage, usual: Ascii, taken: [Ascii]) -> Ascii fails Unusable {
@@ -93,8 +102,8 @@ fn in_case(case: Case, c: Ascii) -> Ascii {
   if case is :uppercased { Ascii(c.upper_ascii()) } else { c }
 }
 
-// Returns how a key's character is written, or none if it has to be escaped. The key's last
-// character is also the last of its file's name.
+// Returns how a key's character is written, or none if it has to be escaped. A part's last
+// character may also be the last of a name.
 pub fn Alphabet.symbol_for(self, c: Char, is_last: Bool) -> Symbol? {
   claim if result is some(symbol) { @stands_for(symbol, c) and @is_writable(symbol, is_last) }
 

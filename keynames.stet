@@ -8,6 +8,7 @@ must only panic explicitly
 
 import ./alphabet { Alphabet }
 import ./layout
+import ./parts
 import ./spelling
 import ./storage as description
 
@@ -60,7 +61,7 @@ fn windows_devices() -> List<Text> {
 // Converts between keys and paths for one storage system.
 pub type Codec { internal alphabet: Alphabet }
 
-// Fails if the storage allows too little to spell every key.
+// Fails if the storage allows too little to spell every key, or the separator isn't ASCII.
 pub fn Codec.new(storage: Storage) -> Codec fails Unusable {
   claim if succeeds { result.alphabet.storage == storage.with_names_as_written() }
   claim if succeeds { result.alphabet.storage.case == storage.case }
@@ -77,7 +78,7 @@ pub fn Codec.encode(self, key: [u8]) -> Text {
   claim terminates
   claim never panics
 
-  layout.lay_out(@alphabet, spelling.spell(@alphabet, key))
+  parts.write(@alphabet, key, :file)
 }
 
 // Returns the key that `encode` gives this path to, or none if there's no such key.
@@ -86,7 +87,7 @@ pub fn Codec.decode(self, path: [u8]) -> List<u8>? {
   claim terminates
   claim never panics
 
-  key = try spelling.read(@alphabet, try layout.spelling_of(@alphabet, path))
+  key = try parts.read(@alphabet, path)
 
   // Many spellings read as the same key. Accepting a second one would let a stray file pass for it.
   if @encode(key).bytes == path { key } else { none }

@@ -1,15 +1,23 @@
-// Lays a key's spelling out as a path of legal names.
+// Lays the spelling of one part of a key out as a path of legal names. Without a separator, the
+// whole key is one part.
 //
-// This adds only slashes and joiners, and a spelling has neither. A folder's name ends with a
-// joiner and a file's doesn't, so no name is used for both. The exception is the empty key's file,
-// which is a joiner alone, and so is shorter than any folder's name.
+// A long part is cut into pieces, which are folders whose names end with a joiner. A spelling has
+// no joiners or slashes, so its last name can't look like a piece. That may be a joiner alone, if
+// the part is empty, but a piece's name is longer.
+//
+// With a separator, the last name may be a folder's too. So that no name is used for both, an
+// escape mark ends a file's name that has no dot, and a folder's name that has one. A spelling
+// never ends with that mark.
 import ./alphabet { Alphabet }
 import ./proofs/text { char_of }
 import ./spelling { ends_well, is_spelling }
 
 part proofs/layout
 
-pub fn lay_out(alphabet: Alphabet, spelling: Str) -> Text {
+// What a part's last name is the name of.
+pub type Role = file | folder
+
+pub fn lay_out(alphabet: Alphabet, spelling: Str, role: Role) -> Text {
   proved require is_spelling(alphabet, spelling) and ends_well(alphabet, spelling)
 
   claim stripped(alphabet, result) == spelling
@@ -23,7 +31,7 @@ pub fn lay_out(alphabet: Alphabet, spelling: Str) -> Text {
     // The names so far are all legal names of folders.
     invariant is_open_folder(alphabet, path.parts('/'))
 
-    (name, used) = next_name(alphabet, rest)
+    (name, used) = next_name(alphabet, rest, role)
     proof name_added(alphabet, path, name)
     proof spelling_cut(alphabet, rest, used)
     path.add(name)
@@ -33,7 +41,8 @@ pub fn lay_out(alphabet: Alphabet, spelling: Str) -> Text {
   }
 }
 
-// Undoes `lay_out`. It doesn't check that the slashes and joiners are in the right places.
+// Undoes `lay_out`, but leaves any escape mark on the end. It doesn't check that the slashes and
+// joiners are in the right places.
 pub fn spelling_of(alphabet: Alphabet, path: [u8]) -> Text? {
   claim if is_utf8(stripped(alphabet, path)) {
     result is some(spelling) and spelling == stripped(alphabet, path)
@@ -42,23 +51,43 @@ pub fn spelling_of(alphabet: Alphabet, path: [u8]) -> Text? {
   path.filter(byte => byte != '/' and byte != alphabet.joiner).into_text()
 }
 
+// Returns where the slash after a path's first part is, or none if it has just one part.
+pub fn first_part_end(alphabet: Alphabet, path: [u8]) -> Size? {
+  for at in 0..path.size {
+    if ends_part(alphabet, path, at) { return at }
+  }
+
+  none
+}
+
+fn ends_part(alphabet: Alphabet, path: [u8], at: Size) -> Bool {
+  require at < path.size
+
+  path[at] == '/' and not ends_with_piece(alphabet, path[..at])
+}
+
+// Whether a path's last name has two bytes or more, and ends with a joiner.
+fn ends_with_piece(alphabet: Alphabet, path: [u8]) -> Bool {
+  path.size >= 2 and path[path.size - 1] == alphabet.joiner and path[path.size - 2] != '/'
+}
+
 // Returns the name that holds the start of `rest`, and how many bytes of `rest` it holds.
-fn next_name(alphabet: Alphabet, rest: Str) -> (Text, Size) {
+fn next_name(alphabet: Alphabet, rest: Str, role: Role) -> (Text, Size) {
   proved require is_spelling(alphabet, rest) and ends_well(alphabet, rest)
 
   claim holds_start(alphabet, result.0, rest, result.1) and is_legal_name(alphabet, result.0)
 
   limit = alphabet.storage.max_name_bytes
-  (name, used) = cut_name(alphabet, rest, limit)
+  (name, used) = cut_name(alphabet, rest, role, limit)
   if not alphabet.storage.refuses_start(name) { return (name, used) }
 
-  (shorter, used_by_shorter) = cut_name(alphabet, rest, limit - 1)
+  (shorter, used_by_shorter) = cut_name(alphabet, rest, role, limit - 1)
   proof joiner_in_front(alphabet, shorter, rest, used_by_shorter)
   ("{Char(alphabet.joiner)}{shorter}", used_by_shorter)
 }
 
-// A file's name holds all of `rest`. If that doesn't fit, a folder's holds as much as it can.
-fn cut_name(alphabet: Alphabet, rest: Str, room: Int) -> (Text, Size) {
+// The last name holds all of `rest`. If that doesn't fit, a piece holds as much as it can.
+fn cut_name(alphabet: Alphabet, rest: Str, role: Role, room: Int) -> (Text, Size) {
   proved require is_spelling(alphabet, rest) and ends_well(alphabet, rest)
   proved require room >= alphabet.storage.max_name_bytes - 1
 
@@ -66,7 +95,12 @@ fn cut_name(alphabet: Alphabet, rest: Str, room: Int) -> (Text, Size) {
   claim result.0.size <= room and has_legal_characters(alphabet, result.0)
 
   proof nothing_to_strip(alphabet, rest)
-  if rest.size <= room { return (rest, rest.size) }
+
+  // The size comes first, or a long part would be searched for a dot once for each piece.
+  if rest.size <= room {
+    if not needs_end_mark(alphabet, rest, role) { return (rest, rest.size) }
+    if rest.size < room { return ("{rest}{Char(alphabet.escape_mark)}", rest.size) }
+  }
 
   proof first_char_fits(alphabet, rest)
   var end = room - 1
@@ -79,6 +113,10 @@ fn cut_name(alphabet: Alphabet, rest: Str, room: Int) -> (Text, Size) {
   proof spelling_cut(alphabet, rest, end)
   proof joiner_behind(alphabet, rest[..end])
   ("{rest[..end]}{Char(alphabet.joiner)}", end)
+}
+
+fn needs_end_mark(alphabet: Alphabet, name: Str, role: Role) -> Bool {
+  alphabet.separator is not none and name.has('.') == (role is :folder)
 }
 
 // The claims above are written in terms of these definitions, and those in proofs/layout.stet.

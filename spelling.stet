@@ -134,7 +134,8 @@ fn add_symbol(edit spelling: Text, alphabet: Alphabet, symbol: Symbol) {
   }
 }
 
-// Undoes `spell`. It also reads some text that `spell` never writes, such as a needless escape.
+// Undoes `spell`. It also reads some text that `spell` never writes, such as a needless escape. An
+// escape mark at the very end stands for nothing.
 pub fn read(alphabet: Alphabet, spelling: Str) -> List<u8>? {
   claim if reading_of(alphabet, utf8_chars(spelling)) is some(reading) { result == reading.key }
 

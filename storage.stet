@@ -21,6 +21,8 @@ pub data Storage {
   // The limit on each name, in bytes of UTF-8. If the storage counts characters or UTF-16 units,
   // give the same number, since a name never has more of those than it has bytes.
   max_name_bytes: Int = 255,
+  // An ASCII character that splits each key into folders and a file, as "/" does in a path.
+  separator: Char? = none,
 }
 
 pub type Case =
@@ -137,7 +139,11 @@ fn has_stem(name: Str, stem: Str) -> Bool {
 }
 
 // Why no keys can be stored under a description.
-pub type Unusable = name_limit_too_small | digit_forbidden(Char) | too_few_characters
+pub type Unusable =
+  | name_limit_too_small
+  | digit_forbidden(Char)
+  | too_few_characters
+  | separator_not_ascii
 
 Unusable is Shown {
   fn text(self) -> Text {
@@ -145,6 +151,7 @@ Unusable is Shown {
       :name_limit_too_small => "max_name_bytes has to be at least {min_name_limit}"
       :digit_forbidden(digit) => "escapes need the hex digit {digit}, which the storage forbids"
       :too_few_characters => "the storage allows too few characters to spare some as marks"
+      :separator_not_ascii => "the separator has to be an ASCII character"
     }
   }
 }

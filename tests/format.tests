@@ -40,6 +40,7 @@ test "a description's defaults haven't changed" {
     case: :ignored,
     non_ascii: :normalization_ignored,
     max_name_bytes: 255,
+    separator: none,
   }
 }
 
