@@ -5,7 +5,8 @@
 import keynames { Case, Codec, NonAscii, Storage }
 import unicode
 import ./samples {
-  Sketch, Word, all_texts, cramped, neighborly_text_of, neighborly_texts, pieces, text_of,
+  Sketch, Word, all_texts, cramped, neighborly_text_of, neighborly_texts, parted_text_of, pieces,
+  separators, text_of,
 }
 
 data Format { storage: Storage, escape: Char, joiner: Char, capital: Char? }
@@ -138,9 +139,17 @@ fn Format.needs_joiner(self, name: Str) -> Bool {
     })
 }
 
+fn Format.last_name(self, rest: Str, is_file: Bool) -> Text {
+  if @storage.separator is none { return rest }
+  if is_file and not rest.contains(".") { return "{rest}{@escape}" }
+  if not is_file and rest.contains(".") { return "{rest}{@escape}" }
+  rest
+}
+
 // Returns the longest name that fits, and what's left for the names below it.
-fn Format.longest_name(self, rest: Str, room: Int) -> (Text, Text) {
-  if rest.size <= room { return (rest, "") }
+fn Format.longest_name(self, rest: Str, is_file: Bool, room: Int) -> (Text, Text) {
+  whole = @last_name(rest, is_file)
+  if whole.size <= room { return (whole, "") }
   var held = ""
   for c in rest.chars {
     if held.size + c.utf8_size() + 1 > room { break }
@@ -151,17 +160,31 @@ fn Format.longest_name(self, rest: Str, room: Int) -> (Text, Text) {
 }
 
 fn Format.path(self, key: [u8]) -> Text {
-  var names = List<Text>(), rest = @spelling(key)
+  var names = List<Text>(), part = List<u8>()
+  for byte in key {
+    if @storage.separator == Char(byte) {
+      names.extend(@names(part, is_file: false))
+      part.clear()
+    } else {
+      part.push(byte)
+    }
+  }
+
+  (names + @names(part, is_file: true)).join("/")
+}
+
+fn Format.names(self, part: [u8], is_file: Bool) -> List<Text> {
+  var names = List<Text>(), rest = @spelling(part)
   loop {
-    var cut = @longest_name(rest, @storage.max_name_bytes)
+    var cut = @longest_name(rest, is_file, @storage.max_name_bytes)
     if @needs_joiner(cut.0) {
-      cut = @longest_name(rest, @storage.max_name_bytes - 1)
+      cut = @longest_name(rest, is_file, @storage.max_name_bytes - 1)
       cut.0 = "{@joiner}{cut.0}"
     }
 
     names.push(cut.0)
     rest = cut.1
-    if rest == "" { return names.join("/") }
+    if rest == "" { return names }
   }
 }
 
@@ -227,4 +250,20 @@ test "so do longer ones, on any storage" (sketch: Sketch, words: List<Word>) {
   keys = words.map(word => neighborly_text_of(word).into_bytes())
   check_paths(sketch.storage(), keys)
   check_paths(Storage { non_ascii: sketch.non_ascii }, keys)
+}
+
+test "so does any key that's split at a separator" (sketch: Sketch, words: List<Word>) {
+  storage = sketch.separated()
+  check_paths(storage, words.map(word => parted_text_of(storage, word).into_bytes()))
+  check_paths(storage, words.map(word => text_of(word).into_bytes()))
+}
+
+test "so do all short keys, with each kind of separator" {
+  storage = Storage { ..cramped, separator: each(separators), max_name_bytes: each(3, 4, 255) }
+  check_paths(storage, short_keys(pieces, 2))
+}
+
+test "so do all short parts around a dot or a reserved name" {
+  storage = Storage { ..cramped, separator: '/', max_name_bytes: each(3..9) }
+  check_paths(storage, short_keys(["nul", "a", "AA", ".", "-", "é", "/"], 4))
 }

@@ -3,7 +3,7 @@ import keynames { Case, Codec, Entry, NonAscii, Storage }
 import ./judge { Drive }
 import ./samples {
   Sketch, Word, all_texts, cramped, joining_characters, neighborly_text_of, neighborly_texts,
-  pieces, text_of,
+  parted_text_of, pieces, text_of,
 }
 
 // Stores all the keys side by side, and reads each one back.
@@ -71,6 +71,37 @@ test "so can any character that joins, whichever marks a storage ends up with" {
   }
 }
 
+test "so can any keys that are split at a separator" (sketch: Sketch, words: List<Word>) {
+  storage = sketch.separated()
+  check_keys(storage, words.map(word => parted_text_of(storage, word).into_bytes()))
+  check_keys(storage, words.map(word => neighborly_text_of(word).into_bytes()))
+}
+
+test "so can all the prefixes of such a key" (sketch: Sketch, word: Word) {
+  storage = sketch.separated()
+  key = parted_text_of(storage, word).into_bytes()
+  check_keys(storage, List.filled_by(key.size + 1, size => copy key[..size]))
+}
+
+// The drive keeps the whole path of each folder, so these keys are short.
+test "so can any bytes, with any separator" (sketch: Sketch, separator: Ascii, parts: List<Word>) {
+  storage = Storage { ..sketch.storage(), separator: Char(separator) }
+  var keys = List<List<u8>>()
+  for at, part in parts {
+    keys.push(copy part)
+    if at > 0 { keys.push(concat([parts[at - 1], [separator], part])) }
+  }
+
+  check_keys(storage, keys)
+}
+
+test "so can all short trees at once, whichever marks a storage ends up with" {
+  forbidden = each("", "%", "%=_-!@,#$&;")
+  storage = Storage { ..cramped, forbidden, separator: '/', max_name_bytes: each(3, 4, 6) }
+  parts: List<Text> = ["a", "Z", ".", "%", "+", "nul", "\u{305}", "/"]
+  check_keys(storage, all_texts(parts, 4).map(text => copy text.bytes))
+}
+
 // What a listing holds: a key's file, or something that no key could be stored in.
 type File = text(Word) | bytes(List<u8>) | stray(Word)
 
@@ -110,6 +141,14 @@ test "no two short paths are taken for the same key" {
 
   // There are 62 plain names, 7 single escapes, "+a" and "+".
   expect keys.size == 71
+}
+
+test "with a separator, a short path is accepted just if it's some key's" {
+  codec = Codec.new(Storage { separator: '/', max_name_bytes: 3 })
+  paths = Set.of(all_texts(["x", ".", "/"], 6).map(key => codec.encode(key)))
+  for path in all_texts(["x", ".", "%", "+", "/"], 6) {
+    expect (codec.decode(path) is not none) == paths.has(path)
+  }
 }
 
 test "no two ways of marking capitals are taken for the same key" {

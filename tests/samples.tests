@@ -94,6 +94,7 @@ pub data Sketch {
   case: Case,
   non_ascii: NonAscii,
   limit: u8,
+  separator: u8,
 }
 
 // The hex digits are left allowed, since a storage without them is refused.
@@ -112,6 +113,19 @@ pub fn Sketch.storage(self) -> Storage {
     non_ascii: @non_ascii,
     max_name_bytes: 3 + Int(@limit) % 10,
   }
+}
+
+// These are all among the pieces. Most have another job too, as a mark, a letter or a digit.
+pub const separators: List<Char> = ['/', ':', '.', ' ', '%', '+', '^', '=', 'a', 'A', '1', '\0']
+
+pub fn Sketch.separated(self) -> Storage {
+  Storage { ..@storage(), separator: separators[Int(@separator) % separators.size] }
+}
+
+// Like `text_of`, with the storage's separator in place of about one piece in four.
+pub fn parted_text_of(storage: Storage, word: Word) -> Text {
+  separator = storage.separator else return text_of(word)
+  word.map(pick => if pick % 4 == 0 { "{separator}" } else { text_of([pick]) }).join("")
 }
 
 // Every text of up to `count` parts.

@@ -76,3 +76,22 @@ test "a separator that isn't ASCII is refused" {
     separator: each('é', '\u{80}', '\u{ff0f}'),
   }) fails :separator_not_ascii
 }
+
+// Searching or copying the rest of the key for each part would take far longer than the time limit.
+test "a million separators are encoded and decoded in good time" {
+  set_time_limit(120s)
+  codec = Codec.new(tree)
+  key = "/".repeat(1_000_000)
+  path = codec.encode(key)
+  expect path == "+/".repeat(1_000_000) + "%"
+  expect codec.decode_text(path) == key
+}
+
+test "so is a part of a million pieces" {
+  set_time_limit(120s)
+  codec = Codec.new(Storage { separator: '/', max_name_bytes: 3 })
+  key = "aa".repeat(1_000_000) + "b."
+  path = codec.encode("{key}/")
+  expect path == "aa+/".repeat(1_000_000) + "b.%/%"
+  expect codec.decode_text(path) == "{key}/"
+}

@@ -51,11 +51,11 @@ fn windows_accepts(capitals: Str) -> Bool {
 }
 
 // Stores the keys side by side, on each system that each description is meant for.
-fn check_keys(keys: [Text]) {
-  check_on(keynames.linux, [:linux], keys)
-  check_on(keynames.macos, [:macos], keys)
-  check_on(keynames.windows, [:windows], keys)
-  check_on(keynames.portable, System.all, keys)
+fn check_keys(keys: [Text], separator: Char? = none) {
+  check_on(Storage { ..keynames.linux, separator }, [:linux], keys)
+  check_on(Storage { ..keynames.macos, separator }, [:macos], keys)
+  check_on(Storage { ..keynames.windows, separator }, [:windows], keys)
+  check_on(Storage { ..keynames.portable, separator }, System.all, keys)
 }
 
 fn check_on(description: Storage, systems: [System], keys: [Text]) {
@@ -98,6 +98,13 @@ test "nor does a folder, or a file inside one" {
     for after in ["", ".{"x".repeat(300)}"] {
       check_keys(special_names().map(name => "x".repeat(before) + name + after))
     }
+  }
+}
+
+test "nor does a part of a key that has a separator" {
+  for ending in all_texts([".", " ", "txt"], 2) {
+    names = (special_names() + ["", ".", "x".repeat(254)]).map(name => name + ending)
+    check_keys(names + names.map(name => "{name}/{name}"), separator: '/')
   }
 }
 
