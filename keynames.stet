@@ -130,6 +130,16 @@ pub fn Codec.decode_listing(self, paths: [Text]) -> Listing {
   Listing { entries, strays }
 }
 
+// Returns the folder that holds exactly the keys that start with `prefix`, with no slash on the
+// end. Only a prefix that ends with the separator has one.
+pub fn Codec.folder_of(self, prefix: [u8]) -> Text? {
+  claim terminates
+  claim never panics
+
+  separator = try @alphabet.separator
+  parts.write(@alphabet, try prefix.strip_suffix([separator]), :folder)
+}
+
 // Whether a path is a spelling of the key, once its slashes and joiners are left out.
 internal spec fn Codec.spells(self, path: [u8], key: [u8]) -> Bool {
   text = layout.stripped(@alphabet, path)
