@@ -140,6 +140,38 @@ pub fn Codec.folder_of(self, prefix: [u8]) -> Text? {
   parts.write(@alphabet, try prefix.strip_suffix([separator]), :folder)
 }
 
+// What a folder in the store is for.
+pub type FolderKind =
+  // It holds exactly the keys that start with this prefix.
+  | prefix(List<u8>)
+  // It's a piece of a long name, so a walk has to enter it.
+  | piece
+  // No key's file is inside it, so a walk can skip it.
+  | foreign
+
+// Tells what a folder is for. Give it the path from the top of the store, with "/" between its
+// names and none on the end.
+pub fn Codec.folder_kind(self, path: [u8]) -> FolderKind {
+  claim terminates
+  claim never panics
+
+  if not layout.ends_with_piece(@alphabet, path) {
+    return :prefix(@prefix_of(path) else return :foreign)
+  }
+
+  // Pieces may be nested, and the outermost has to be in the top or in a prefix's folder.
+  end = layout.last_part_end(@alphabet, path) else return :piece
+  if @prefix_of(path[..end]) is none { :foreign } else { :piece }
+}
+
+// Returns the prefix that `folder_of` gives this path to, or none if there's no such prefix.
+fn Codec.prefix_of(self, path: [u8]) -> List<u8>? {
+  separator = try @alphabet.separator
+  var prefix = try parts.read(@alphabet, path)
+  prefix.push(separator)
+  if (try @folder_of(prefix)).bytes == path { prefix } else { none }
+}
+
 // Whether a path is a spelling of the key, once its slashes and joiners are left out.
 internal spec fn Codec.spells(self, path: [u8], key: [u8]) -> Bool {
   text = layout.stripped(@alphabet, path)

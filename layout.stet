@@ -51,9 +51,18 @@ pub fn spelling_of(alphabet: Alphabet, path: [u8]) -> Text? {
   path.filter(byte => byte != '/' and byte != alphabet.joiner).into_text()
 }
 
-// Returns where the slash after a path's first part is, or none if it has just one part.
+// Returns where the first slash between two parts is, or none if the path has just one part.
 pub fn first_part_end(alphabet: Alphabet, path: [u8]) -> Size? {
   for at in 0..path.size {
+    if ends_part(alphabet, path, at) { return at }
+  }
+
+  none
+}
+
+// Returns where the last such slash is.
+pub fn last_part_end(alphabet: Alphabet, path: [u8]) -> Size? {
+  for at in reverse 0..path.size {
     if ends_part(alphabet, path, at) { return at }
   }
 
@@ -67,7 +76,7 @@ fn ends_part(alphabet: Alphabet, path: [u8], at: Size) -> Bool {
 }
 
 // Whether a path's last name has two bytes or more, and ends with a joiner.
-fn ends_with_piece(alphabet: Alphabet, path: [u8]) -> Bool {
+pub fn ends_with_piece(alphabet: Alphabet, path: [u8]) -> Bool {
   path.size >= 2 and path[path.size - 1] == alphabet.joiner and path[path.size - 2] != '/'
 }
 

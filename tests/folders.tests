@@ -1,5 +1,5 @@
 // Rules 8 and 9: the folders of prefixes, and what a walk is told about each folder.
-import keynames { Case, Codec, Storage, portable }
+import keynames { Case, Codec, FolderKind, Storage, portable }
 import ./judge { compared }
 import ./samples { Sketch, Word, all_texts, cramped, parted_text_of }
 
@@ -9,9 +9,10 @@ const narrow = Storage { separator: '/', max_name_bytes: 8 }
 fn expect_folder(storage: Storage, prefix: Str, folder: Str) {
   codec = Codec.new(storage)
   expect codec.folder_of(prefix) == folder
+  expect codec.folder_kind(folder) == :prefix(copy prefix.bytes)
 }
 
-test "a prefix that ends with the separator has a folder" {
+test "a prefix that ends with the separator has a folder, which gives it back" {
   expect_folder(tree, "Photos/2026/", "^photos/2026")
   expect_folder(tree, "v1.2/", "v1.2%")
   expect_folder(tree, "/", "+")
@@ -58,4 +59,80 @@ type Words = List<Word> where it.size <= 20
 test "so does that of each short prefix, among keys that look alike" {
   storage = Storage { ..cramped, separator: '/', case: each(Case.all), max_name_bytes: each(3, 5) }
   check_prefixes(storage, all_texts(["e", "E", "é", "\u{301}", ".", "/"], 4))
+}
+
+test "a folder that no prefix has is foreign, and so is all that's inside it" {
+  codec = Codec.new(tree)
+  expect codec.folder_kind(each("Photos", "v1.2", ".git", ".git/a+", ".git/a", "a%")) == :foreign
+  expect codec.folder_kind(each("", "/", "a/", "/a", "/a+", "a+/", "a+//b+", "a%2fb")) == :foreign
+  expect codec.folder_kind([0xff]) == :foreign
+}
+
+test "a piece may be in the top, a prefix's folder or another piece" {
+  codec = Codec.new(narrow)
+  expect codec.folder_kind(each("abcdefg+", "v1.2%/abcdefg+", "+/abcdefg+/abcdefg+")) == :piece
+  expect codec.folder_kind("c++") == :piece
+  expect codec.folder_kind(each("abcdefg+/h", "abcdefg+/h/abcdefg+")) == :foreign
+}
+
+test "what stands in for the joiner ends a piece" {
+  codec = Codec.new(Storage { ..narrow, forbidden: "+" })
+  expect codec.folder_kind("abcdefg=") == :piece and codec.folder_kind("abcdefg+") == :foreign
+}
+
+test "without a separator, a folder is a piece or foreign" {
+  codec = Codec.new(portable)
+  piece = "a".repeat(254) + "+"
+  expect codec.folder_kind(each(piece, "{piece}/{piece}")) == :piece
+  expect codec.folder_kind(each("photos", "+", "photos/{piece}")) == :foreign
+}
+
+test "no folder in a key's path is foreign" (sketch: Sketch, words: Words) {
+  storage = each(sketch.storage(), sketch.separated())
+  codec = Codec.new(storage)
+  for key in words.map(word => parted_text_of(storage, word)) {
+    path = codec.encode(key)
+    var prefixes = List<List<u8>>(), expected = List<List<u8>>()
+    for at, byte in path.bytes {
+      if byte != '/' { continue }
+      kind = codec.folder_kind(path[..at])
+      expect kind != :foreign
+      if kind is :prefix(prefix) { prefixes.push(prefix) }
+    }
+
+    // A walk down to the file meets each of the key's prefixes once.
+    for at, byte in key.bytes {
+      if storage.separator == Char(byte) { expected.push(copy key.bytes[..at + 1]) }
+    }
+
+    expect prefixes == expected
+  }
+}
+
+// The ticket's three answers, word for word. `prefixes` has each prefix under its folder's path.
+fn plain_kind(prefixes: Map<Text, Text>, path: Str) -> FolderKind {
+  if prefixes.get(path) is some(prefix) { return :prefix(copy prefix.bytes) }
+  (parent, inner) = path.cut_last('/')
+  name = inner else path
+  if name.size < 2 or not name.ends_with("+") { return :foreign }
+  if inner is none or plain_kind(prefixes, parent) is not :foreign { :piece } else { :foreign }
+}
+
+test "each short path is given the answer that the ticket describes" {
+  codec = Codec.new(Storage { separator: each(some('/'), none), max_name_bytes: 3 })
+  var prefixes = Map<Text, Text>()
+  for prefix in all_texts(["x", ".", "/"], 7) {
+    if codec.folder_of(prefix) is some(folder) { prefixes[folder] = prefix }
+  }
+
+  for path in all_texts(["x", ".", "%", "+", "/"], 6) {
+    expect codec.folder_kind(path) == plain_kind(prefixes, path)
+  }
+}
+
+test "a folder that's a million deep is found and recognized in good time" {
+  set_time_limit(120s)
+  codec = Codec.new(tree)
+  expect_folder(tree, "/".repeat(1_000_000), "+/".repeat(999_999) + "+")
+  expect codec.folder_kind("a/".repeat(500_000) + "a+/".repeat(500_000) + "a+") == :piece
 }
