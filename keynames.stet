@@ -9,7 +9,6 @@ must only panic explicitly
 import ./alphabet { Alphabet }
 import ./layout
 import ./parts
-import ./spelling
 import ./storage as description
 
 pub type Storage = description.Storage
@@ -74,11 +73,14 @@ pub fn Codec.new(storage: Storage) -> Codec fails Unusable {
 // Returns the path of a key's file, which is relative and has "/" between its names. The key may be
 // any text or bytes.
 pub fn Codec.encode(self, key: [u8]) -> Text {
-  claim @spells(result, key) and layout.is_file_path(@alphabet, result.parts('/'))
+  claim parts.path_of(@alphabet, key, :file) == result and parts.key_of(@alphabet, result) == key
+  claim layout.is_path(@alphabet, result.parts('/'), :file)
   claim terminates
   claim never panics
 
-  parts.write(@alphabet, key, :file)
+  path = parts.write(@alphabet, key, :file)
+  proof parts.path_is_sound(@alphabet, key, :file, path)
+  path
 }
 
 // Returns the key that `encode` gives this path to, or none if there's no such key.
@@ -170,12 +172,4 @@ fn Codec.prefix_of(self, path: [u8]) -> List<u8>? {
   var prefix = try parts.read(@alphabet, path)
   prefix.push(separator)
   if (try @folder_of(prefix)).bytes == path { prefix } else { none }
-}
-
-// Whether a path is a spelling of the key, once its slashes and joiners are left out.
-internal spec fn Codec.spells(self, path: [u8], key: [u8]) -> Bool {
-  text = layout.stripped(@alphabet, path)
-  is_utf8(text)
-    and spelling.is_spelling(@alphabet, text)
-    and spelling.reads_as(@alphabet, text, key)
 }

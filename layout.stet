@@ -10,7 +10,7 @@
 // never ends with that mark.
 import ./alphabet { Alphabet }
 import ./proofs/text { char_of }
-import ./spelling { ends_well, is_spelling }
+import ./spelling { ends_well, has_end_mark, is_spelling }
 
 part proofs/layout
 
@@ -19,20 +19,22 @@ pub type Role = file | folder
 
 pub fn lay_out(alphabet: Alphabet, spelling: Str, role: Role) -> Text {
   proved require is_spelling(alphabet, spelling) and ends_well(alphabet, spelling)
+  proved require not has_end_mark(alphabet, spelling)
 
-  claim stripped(alphabet, result) == spelling
-  claim is_file_path(alphabet, result.parts('/'))
+  claim is_with_or_without_mark(alphabet, stripped(alphabet, result), spelling)
+  claim is_path(alphabet, result.parts('/'), role) and is_one_part(alphabet, result)
 
   var path = "", rest = spelling
   loop {
     decreases rest.size
     invariant stripped(alphabet, path) + rest == spelling
 
-    // The names so far are all legal names of folders.
-    invariant is_open_folder(alphabet, path.parts('/'))
+    // The names so far are all legal names of pieces.
+    invariant is_open_folder(alphabet, path.parts('/')) and is_open_part(alphabet, path)
 
     (name, used) = next_name(alphabet, rest, role)
-    proof name_added(alphabet, path, name)
+    proof name_added(alphabet, path, name, role)
+    proof part_continued(alphabet, path, name)
     proof spelling_cut(alphabet, rest, used)
     path.add(name)
     rest = rest[used..]
@@ -53,6 +55,9 @@ pub fn spelling_of(alphabet: Alphabet, path: [u8]) -> Text? {
 
 // Returns where the first slash between two parts is, or none if the path has just one part.
 pub fn first_part_end(alphabet: Alphabet, path: [u8]) -> Size? {
+  claim (result else path.size) == first_part_size(alphabet, path)
+  claim if result is some(end) { end < path.size }
+
   for at in 0..path.size {
     if ends_part(alphabet, path, at) { return at }
   }
@@ -62,6 +67,8 @@ pub fn first_part_end(alphabet: Alphabet, path: [u8]) -> Size? {
 
 // Returns where the last such slash is.
 pub fn last_part_end(alphabet: Alphabet, path: [u8]) -> Size? {
+  claim if result is some(end) { end < path.size and is_part_end(alphabet, path, end) }
+
   for at in reverse 0..path.size {
     if ends_part(alphabet, path, at) { return at }
   }
@@ -72,35 +79,41 @@ pub fn last_part_end(alphabet: Alphabet, path: [u8]) -> Size? {
 fn ends_part(alphabet: Alphabet, path: [u8], at: Size) -> Bool {
   require at < path.size
 
+  claim result == is_part_end(alphabet, path, at)
+
   path[at] == '/' and not ends_with_piece(alphabet, path[..at])
 }
 
 // Whether a path's last name has two bytes or more, and ends with a joiner.
 pub fn ends_with_piece(alphabet: Alphabet, path: [u8]) -> Bool {
+  claim result == is_after_piece(alphabet, path, path.size)
+
   path.size >= 2 and path[path.size - 1] == alphabet.joiner and path[path.size - 2] != '/'
 }
 
 // Returns the name that holds the start of `rest`, and how many bytes of `rest` it holds.
 fn next_name(alphabet: Alphabet, rest: Str, role: Role) -> (Text, Size) {
   proved require is_spelling(alphabet, rest) and ends_well(alphabet, rest)
+  proved require not has_end_mark(alphabet, rest)
 
-  claim holds_start(alphabet, result.0, rest, result.1) and is_legal_name(alphabet, result.0)
+  claim holds_start(alphabet, result.0, rest, result.1, role) and is_legal_name(alphabet, result.0)
 
   limit = alphabet.storage.max_name_bytes
   (name, used) = cut_name(alphabet, rest, role, limit)
   if not alphabet.storage.refuses_start(name) { return (name, used) }
 
   (shorter, used_by_shorter) = cut_name(alphabet, rest, role, limit - 1)
-  proof joiner_in_front(alphabet, shorter, rest, used_by_shorter)
+  proof joiner_in_front(alphabet, shorter, rest, used_by_shorter, role)
   ("{Char(alphabet.joiner)}{shorter}", used_by_shorter)
 }
 
 // The last name holds all of `rest`. If that doesn't fit, a piece holds as much as it can.
 fn cut_name(alphabet: Alphabet, rest: Str, role: Role, room: Int) -> (Text, Size) {
   proved require is_spelling(alphabet, rest) and ends_well(alphabet, rest)
+  proved require not has_end_mark(alphabet, rest)
   proved require room >= alphabet.storage.max_name_bytes - 1
 
-  claim holds_start(alphabet, result.0, rest, result.1)
+  claim holds_start(alphabet, result.0, rest, result.1, role)
   claim result.0.size <= room and has_legal_characters(alphabet, result.0)
 
   proof nothing_to_strip(alphabet, rest)
@@ -108,6 +121,7 @@ fn cut_name(alphabet: Alphabet, rest: Str, role: Role, room: Int) -> (Text, Size
   // The size comes first, or a long part would be searched for a dot once for each piece.
   if rest.size <= room {
     if not needs_end_mark(alphabet, rest, role) { return (rest, rest.size) }
+    proof mark_behind(alphabet, rest)
     if rest.size < room { return ("{rest}{Char(alphabet.escape_mark)}", rest.size) }
   }
 
@@ -134,15 +148,55 @@ pub spec fn stripped(alphabet: Alphabet, path: [u8]) -> List<u8> {
   path.filter(byte => byte != '/' and byte != alphabet.joiner)
 }
 
-// Whether these are legal names, of some folders and then a file.
-pub spec fn is_file_path(alphabet: Alphabet, names: [[u8]]) -> Bool {
+pub spec fn is_with_or_without_mark(alphabet: Alphabet, text: [u8], spelling: [u8]) -> Bool {
+  text == spelling or text == spelling + [alphabet.escape_mark]
+}
+
+// Whether these are legal names, of some folders and then one that has this role.
+pub spec fn is_path(alphabet: Alphabet, names: [[u8]], role: Role) -> Bool {
   every i, name in names {
-    is_legal_name(alphabet, name) and is_folder_name(alphabet, name) == (i < names.size - 1)
+    is_legal_name(alphabet, name)
+      and is_folder_name(alphabet, name) == (i < names.size - 1 or ends_in_folder(alphabet, role))
   }
 }
 
+// Without a separator, no part is a folder.
+pub spec fn ends_in_folder(alphabet: Alphabet, role: Role) -> Bool {
+  role is :folder and alphabet.separator is not none
+}
+
 pub spec fn is_folder_name(alphabet: Alphabet, name: [u8]) -> Bool {
+  is_piece(alphabet, name)
+    or alphabet.separator is not none and name.has('.') == has_end_mark(alphabet, name)
+}
+
+pub spec fn is_piece(alphabet: Alphabet, name: [u8]) -> Bool {
   name.size >= 2 and name[name.size - 1] == alphabet.joiner
+}
+
+// Whether the name that ends at this position is a piece.
+pub spec fn is_after_piece(alphabet: Alphabet, path: [u8], at: Int) -> Bool {
+  2 <= at <= path.size and path[at - 1] == alphabet.joiner and path[at - 2] != '/'
+}
+
+// Whether there's a slash between two parts at this position.
+pub spec fn is_part_end(alphabet: Alphabet, path: [u8], at: Int) -> Bool {
+  0 <= at < path.size and path[at] == '/' and not is_after_piece(alphabet, path, at)
+}
+
+// Whether each name but the last is a piece, and the last isn't.
+pub spec fn is_one_part(alphabet: Alphabet, path: [u8]) -> Bool {
+  not is_after_piece(alphabet, path, path.size)
+    and every at in 0..path.size { not is_part_end(alphabet, path, at) }
+}
+
+pub spec fn first_part_size(alphabet: Alphabet, path: [u8]) -> Int {
+  opaque
+
+  claim 0 <= result <= path.size and (result == path.size or is_part_end(alphabet, path, result))
+  claim every at in 0..result { not is_part_end(alphabet, path, at) }
+
+  range_list(0, path.size).find_where(at => is_part_end(alphabet, path, at)) else path.size
 }
 
 pub spec fn is_legal_name(alphabet: Alphabet, name: [u8]) -> Bool {

@@ -20,9 +20,11 @@ pub fn a_roomy_storage_is_accepted(storage: Storage) {
   _ = Codec.new(storage)
 }
 
-// Whether a storage has room for three bytes, and forbids no hex digit or usual mark.
+// Whether a storage has room for three bytes, forbids no hex digit or usual mark, and has no
+// separator beyond ASCII.
 spec fn is_roomy(storage: Storage) -> Bool {
   storage.max_name_bytes >= 3
+    and (storage.separator is none or storage.separator is some(c) and Int(c) < 128)
     and (every code in utf8_chars(storage.forbidden) {
       not is_hex_digit(code) and not is_usual_mark(code)
     })
@@ -106,8 +108,8 @@ pub fn keys_never_collide(storage: Storage, key: [u8], other_key: [u8]) -> Proof
   codec = Codec.new(storage)
   path = codec.encode(key)
   other = codec.encode(other_key)
-  proof in_one_case(codec, path, key)
-  proof in_one_case(codec, other, other_key)
+  proof in_one_case(codec.alphabet, path)
+  proof in_one_case(codec.alphabet, other)
   proof_only(key == other_key or compared(storage.case, path) != compared(storage.case, other))
 }
 
@@ -117,8 +119,8 @@ pub fn no_file_is_a_folder(storage: Storage, key: [u8], other_key: [u8]) -> Proo
   codec = Codec.new(storage)
   file = codec.encode(key)
   other = codec.encode(other_key)
-  proof in_one_case(codec, file, key)
-  proof in_one_case(codec, other, other_key)
+  proof in_one_case(codec.alphabet, file)
+  proof in_one_case(codec.alphabet, other)
   proof never_inside(codec.alphabet, file, other)
   proof_only(not compared(storage.case, other).starts_with(compared(storage.case, file) + "/"))
 }

@@ -15,8 +15,9 @@ const capitals_worth_locking = 3
 type Shift = off | once | locked
 
 pub fn spell(alphabet: Alphabet, key: [u8]) -> Text {
-  claim reads_as(alphabet, result, key)
+  claim key_of(alphabet, result) == key and key_of(alphabet, result + [alphabet.escape_mark]) == key
   claim is_spelling(alphabet, result) and ends_well(alphabet, result)
+  claim not has_end_mark(alphabet, result)
 
   symbols = symbols_of(alphabet, key)
   ahead = capitals_ahead(symbols)
@@ -25,6 +26,7 @@ pub fn spell(alphabet: Alphabet, key: [u8]) -> Text {
     invariant reads_to(alphabet, spelling, bytes_of_all(alphabet, symbols[..at]), shift)
     invariant shift is :off or shift is :locked and alphabet.capital_mark is not none
     invariant at < symbols.size or ends_well(alphabet, spelling)
+    invariant not has_end_mark(alphabet, spelling)
 
     spec done = bytes_of_all(alphabet, symbols[..at])
     wanted = shift_for(symbol, shift, ahead[at])
@@ -43,6 +45,7 @@ pub fn spell(alphabet: Alphabet, key: [u8]) -> Text {
     shift = shift.after_character()
   }
 
+  proof appended(alphabet, spelling, Char(alphabet.escape_mark))
   spelling
 }
 
@@ -137,7 +140,7 @@ fn add_symbol(edit spelling: Text, alphabet: Alphabet, symbol: Symbol) {
 // Undoes `spell`. It also reads some text that `spell` never writes, such as a needless escape. An
 // escape mark at the very end stands for nothing.
 pub fn read(alphabet: Alphabet, spelling: Str) -> List<u8>? {
-  claim if reading_of(alphabet, utf8_chars(spelling)) is some(reading) { result == reading.key }
+  claim if key_of(alphabet, spelling) is some(key) { result == key }
 
   var reader = Reader {}
   for c in spelling.chars {
@@ -184,9 +187,13 @@ fn Reader.take_in(edit self, alphabet: Alphabet, c: Char) -> Bool {
 
 // The claims above are written in terms of these definitions, and those in proofs/spelling.stet.
 
-// Whether `read` gives `key`.
-pub spec fn reads_as(alphabet: Alphabet, spelling: [u8], key: [u8]) -> Bool {
-  reading_of(alphabet, utf8_chars(spelling)) is some(reading) and reading.key == key
+// What `read` gives.
+pub spec fn key_of(alphabet: Alphabet, spelling: [u8]) -> List<u8>? {
+  (try reading_of(alphabet, utf8_chars(spelling))).key
+}
+
+pub spec fn has_end_mark(alphabet: Alphabet, text: [u8]) -> Bool {
+  text.size > 0 and text[text.size - 1] == alphabet.escape_mark
 }
 
 // Whether each character may be part of a name, and none is the joiner.

@@ -116,7 +116,7 @@ spec fn restored_code(case: Case, code: Int) -> Int {
 }
 
 proof fn folding_is_undone(alphabet: Alphabet, folding: Folding, path: [u8]) {
-  require all_fold_safely(alphabet.storage.case), layout.is_file_path(alphabet, path.parts('/'))
+  require all_fold_safely(alphabet.storage.case), layout.is_path(alphabet, path.parts('/'), :file)
 
   spec case = alphabet.storage.case
   spec codes = utf8_chars(path)

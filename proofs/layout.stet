@@ -1,18 +1,22 @@
 // Why each name is legal, and why the names together hold the whole spelling.
 part of layout
 
-// Whether a name holds the first `used` bytes of `rest`, and is a folder's unless that's all of
-// them.
-spec fn holds_start(alphabet: Alphabet, name: [u8], rest: [u8], used: Int) -> Bool {
+// Whether a name holds the first `used` bytes of `rest`, and is a piece unless that's all of them.
+spec fn holds_start(alphabet: Alphabet, name: [u8], rest: [u8], used: Int, role: Role) -> Bool {
   rest.is_boundary(used)
-    and stripped(alphabet, name) == rest[..used]
     and if used < rest.size {
-      used >= 1 and is_folder_name(alphabet, name)
+      used >= 1 and stripped(alphabet, name) == rest[..used] and is_piece(alphabet, name)
     } else {
-      name.size == 0
-        or name == [alphabet.joiner] and used == 0
-        or name[name.size - 1] != alphabet.joiner
+      is_with_or_without_mark(alphabet, stripped(alphabet, name), rest)
+        and not is_piece(alphabet, name)
+        and is_folder_name(alphabet, name) == ends_in_folder(alphabet, role)
     }
+}
+
+// Whether a path is empty, or is some pieces that each have a slash after them.
+spec fn is_open_part(alphabet: Alphabet, path: [u8]) -> Bool {
+  (path.size == 0 or path[path.size - 1] == '/')
+    and every at in 0..path.size { not is_part_end(alphabet, path, at) }
 }
 
 // Whether these are the names of a path that's empty, or ends with a folder and its slash.
@@ -55,12 +59,22 @@ proof fn joiner_behind(alphabet: Alphabet, part: [u8]) {
   nothing_to_strip(alphabet, part)
 }
 
-proof fn joiner_in_front(alphabet: Alphabet, name: [u8], rest: [u8], used: Int) {
-  require has_legal_characters(alphabet, name), holds_start(alphabet, name, rest, used)
+proof fn mark_behind(alphabet: Alphabet, part: [u8]) {
+  require is_utf8(part), is_spelling(alphabet, part)
+
+  spec marked = part + [alphabet.escape_mark]
+  claim has_legal_characters(alphabet, marked) and stripped(alphabet, marked) == marked
+  claim marked.has('.') == part.has('.')
+
+  nothing_to_strip(alphabet, part)
+}
+
+proof fn joiner_in_front(alphabet: Alphabet, name: [u8], rest: [u8], used: Int, role: Role) {
+  require has_legal_characters(alphabet, name), holds_start(alphabet, name, rest, used, role)
   require name != [alphabet.joiner]
 
   spec longer = [alphabet.joiner] + name
-  claim has_legal_characters(alphabet, longer) and holds_start(alphabet, longer, rest, used)
+  claim has_legal_characters(alphabet, longer) and holds_start(alphabet, longer, rest, used, role)
   claim not alphabet.storage.has_refused_start(longer)
 
   joiner_starts_well(alphabet, longer)
@@ -72,18 +86,27 @@ proof fn joiner_starts_well(alphabet: Alphabet, name: [u8]) {
   claim not alphabet.storage.has_refused_start(name)
 }
 
-proof fn name_added(alphabet: Alphabet, path: [u8], name: [u8]) {
+proof fn name_added(alphabet: Alphabet, path: [u8], name: [u8], role: Role) {
   require is_open_folder(alphabet, path.parts('/')), is_legal_name(alphabet, name)
 
   claim stripped(alphabet, path + name) == stripped(alphabet, path) + stripped(alphabet, name)
   claim stripped(alphabet, path + name + "/") == stripped(alphabet, path + name)
-  claim if is_folder_name(alphabet, name) {
-    is_open_folder(alphabet, (path + name + "/").parts('/'))
-  } else {
-    is_file_path(alphabet, (path + name).parts('/'))
+  claim if is_piece(alphabet, name) { is_open_folder(alphabet, (path + name + "/").parts('/')) }
+  claim if is_folder_name(alphabet, name) == ends_in_folder(alphabet, role) {
+    is_path(alphabet, (path + name).parts('/'), role)
   }
 
   last_part_filled(path, name)
+}
+
+proof fn part_continued(alphabet: Alphabet, path: [u8], name: [u8]) {
+  require is_open_part(alphabet, path), not name.has('/')
+
+  claim if is_piece(alphabet, name) {
+    is_open_part(alphabet, path + name + "/")
+  } else {
+    is_one_part(alphabet, path + name)
+  }
 }
 
 proof fn last_part_filled(path: [u8], name: [u8]) {

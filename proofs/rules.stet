@@ -9,28 +9,34 @@ spec fn is_in_case(case: Case, byte: u8) -> Bool {
   }
 }
 
-proof fn in_one_case(codec: Codec, path: [u8], key: [u8]) {
-  require codec.spells(path, key)
+proof fn in_one_case(alphabet: Alphabet, path: [u8]) {
+  require every name in path.parts('/') { layout.has_legal_characters(alphabet, name) }
 
-  claim every byte in path { is_in_case(codec.alphabet.storage.case, byte) } by {
-    byte_in_case(codec, path, key, byte)
+  claim every byte in path { is_in_case(alphabet.storage.case, byte) }
+
+  decreases path.size
+
+  end = path.find_or_end('/')
+  name = path[..end]
+  prove every byte in name { is_in_case(alphabet.storage.case, byte) } by {
+    byte_in_case(alphabet, name, byte)
+  }
+
+  if end < path.size {
+    prove path == name + ['/'] + path[end + 1..]
+    in_one_case(alphabet, path[end + 1..])
   }
 }
 
-proof fn byte_in_case(codec: Codec, path: [u8], key: [u8], byte: u8) {
-  require codec.spells(path, key), path.has(byte)
+proof fn byte_in_case(alphabet: Alphabet, name: [u8], byte: u8) {
+  require layout.has_legal_characters(alphabet, name), name.has(byte)
 
-  claim is_in_case(codec.alphabet.storage.case, byte)
-
-  if byte < 128 and byte != '/' and byte != codec.alphabet.joiner {
-    text = layout.stripped(codec.alphabet, path)
-    prove text.has(byte)
-  }
+  claim is_in_case(alphabet.storage.case, byte)
 }
 
 proof fn never_inside(alphabet: Alphabet, file: [u8], other: [u8]) {
-  require layout.is_file_path(alphabet, file.parts('/'))
-  require layout.is_file_path(alphabet, other.parts('/'))
+  require layout.is_path(alphabet, file.parts('/'), :file)
+  require layout.is_path(alphabet, other.parts('/'), :file)
 
   claim not other.starts_with(file + "/")
 
@@ -44,8 +50,8 @@ proof fn never_inside(alphabet: Alphabet, file: [u8], other: [u8]) {
 
 proof fn never_inside_when_folded(alphabet: Alphabet, folding: Folding, file: [u8], other: [u8]) {
   require all_fold_safely(alphabet.storage.case)
-  require is_utf8(file), layout.is_file_path(alphabet, file.parts('/'))
-  require is_utf8(other), layout.is_file_path(alphabet, other.parts('/'))
+  require is_utf8(file), layout.is_path(alphabet, file.parts('/'), :file)
+  require is_utf8(other), layout.is_path(alphabet, other.parts('/'), :file)
 
   spec case = alphabet.storage.case
   spec folder = folded(case, folding, file) + [Int('/')]

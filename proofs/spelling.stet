@@ -130,7 +130,7 @@ proof fn symbol_appended(
 
   spec longer = spelling + text_of(alphabet, symbol)
   claim reads_to(alphabet, longer, key + bytes_of(alphabet, symbol), shift.after_character())
-  claim is_spelling(alphabet, longer)
+  claim is_spelling(alphabet, longer) and not has_end_mark(alphabet, longer)
   claim if is_last { ends_well(alphabet, longer) }
 
   match symbol {

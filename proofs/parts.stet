@@ -1,0 +1,75 @@
+// Why a path of many parts is legal and reads back, if each part's is and does.
+part of parts
+
+spec fn after(start: [u8], rest: List<u8>?) -> List<u8>? { start + try rest }
+
+pub spec fn joined(first: List<u8>?, between: u8, second: List<u8>?) -> List<u8>? {
+  (try first) + [between] + try second
+}
+
+// What `read_part` gives.
+spec fn part_of(alphabet: Alphabet, path: [u8]) -> List<u8>? {
+  opaque
+
+  text = layout.stripped(alphabet, path)
+  if is_utf8(text) { spelling.key_of(alphabet, text) } else { none }
+}
+
+spec fn is_part_path(alphabet: Alphabet, path: [u8], part: [u8], role: Role) -> Bool {
+  part_of(alphabet, path) == part
+    and layout.is_path(alphabet, path.parts('/'), role)
+    and layout.is_one_part(alphabet, path)
+}
+
+// What `write_part` gives.
+spec fn part_path(alphabet: Alphabet, part: [u8], role: Role) -> List<u8>? {
+  opaque
+
+  claim if result is some(path) { is_part_path(alphabet, path, part, role) }
+
+  if part.size > 1 << 48 or not (write_part(alphabet, part, role) returns _) { return none }
+  write_part(alphabet, part, role).bytes
+}
+
+pub proof fn path_is_sound(alphabet: Alphabet, key: [u8], role: Role, path: [u8]) {
+  require path_of(alphabet, key, role) == path
+
+  claim key_of(alphabet, path) == key
+  claim layout.is_path(alphabet, path.parts('/'), role)
+
+  decreases key.size
+
+  if alphabet.separator is some(separator) and key.find_or_end(separator) < key.size {
+    end = key.find_or_end(separator)
+    if part_path(alphabet, key[..end], :folder) is some(first)
+        and path_of(alphabet, key[end + 1..], role) is some(below) {
+      path_is_sound(alphabet, key[end + 1..], role, below)
+      first_part_read(alphabet, separator, first, below)
+      paths_joined(alphabet, first, below, role)
+      prove key == key[..end] + [separator] + key[end + 1..]
+    }
+  }
+}
+
+proof fn first_part_read(alphabet: Alphabet, separator: Ascii, first: [u8], below: [u8]) {
+  require alphabet.separator == separator, layout.is_one_part(alphabet, first)
+
+  spec path = first + "/" + below
+  claim key_of(alphabet, path)
+    == joined(part_of(alphabet, first), separator, key_of(alphabet, below))
+
+  prove layout.is_part_end(alphabet, path, first.size)
+  end = layout.first_part_size(alphabet, path)
+  prove end >= first.size or layout.is_part_end(alphabet, first, end)
+  prove end == first.size
+  prove path[..end] == first and path[end + 1..] == below
+}
+
+proof fn paths_joined(alphabet: Alphabet, folder: [u8], below: [u8], role: Role) {
+  require alphabet.separator is not none, layout.is_path(alphabet, folder.parts('/'), :folder)
+  require layout.is_path(alphabet, below.parts('/'), role)
+
+  claim layout.is_path(alphabet, (folder + "/" + below).parts('/'), role)
+
+  parts_join(folder, '/', below)
+}
