@@ -38,6 +38,9 @@ pub type Symbol = plain(Char) | small(Char) | capital(Char) | escaped(u8)
 pub fn Alphabet.new(described: Storage) -> Alphabet fails Unusable {
   claim if succeeds { result.storage == described.with_names_as_written() }
   claim if succeeds { result.storage.case == described.case }
+  claim if succeeds {
+    result.separator.map(byte => Char(byte)) == described.separator
+  }
 
   storage = described.with_names_as_written()
   if storage.max_name_bytes < min_name_limit { fail :name_limit_too_small }

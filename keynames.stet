@@ -135,6 +135,13 @@ pub fn Codec.decode_listing(self, paths: [Text]) -> Listing {
 // Returns the folder that holds exactly the keys that start with `prefix`, with no slash on the
 // end. Only a prefix that ends with the separator has one.
 pub fn Codec.folder_of(self, prefix: [u8]) -> Text? {
+  claim if @alphabet.separator is some(separator) and prefix.last() == separator {
+    result is some(folder)
+      and parts.path_of(@alphabet, prefix[..prefix.size - 1], :folder) == folder
+  } else {
+    result is none
+  }
+
   claim terminates
   claim never panics
 
@@ -154,6 +161,13 @@ pub type FolderKind =
 // Tells what a folder is for. Give it the path from the top of the store, with "/" between its
 // names and none on the end.
 pub fn Codec.folder_kind(self, path: [u8]) -> FolderKind {
+  claim if result is :prefix(prefix) { @folder_of(prefix) is some(folder) and folder == path }
+  claim if layout.is_after_piece(@alphabet, path, path.size) {
+    result is :piece or not parts.has_known_folders(@alphabet, path)
+  } else if parts.prefix_at(@alphabet, path) is some(prefix) {
+    result is :prefix(found) and found == prefix
+  }
+
   claim terminates
   claim never panics
 
@@ -168,6 +182,9 @@ pub fn Codec.folder_kind(self, path: [u8]) -> FolderKind {
 
 // Returns the prefix that `folder_of` gives this path to, or none if there's no such prefix.
 fn Codec.prefix_of(self, path: [u8]) -> List<u8>? {
+  claim if result is some(prefix) { @folder_of(prefix) is some(folder) and folder == path }
+  claim if parts.prefix_at(@alphabet, path) is some(prefix) { result == prefix }
+
   separator = try @alphabet.separator
   var prefix = try parts.read(@alphabet, path)
   prefix.push(separator)

@@ -4,7 +4,7 @@ import ./alphabet { Alphabet }
 import ./layout { Role }
 import ./spelling
 
-part proofs/parts
+part proofs/parts, proofs/folders
 
 // Returns the path in which a key's last part has this role, and the others are folders.
 pub fn write(alphabet: Alphabet, key: [u8], role: Role) -> Text {
@@ -73,4 +73,11 @@ pub spec fn key_of(alphabet: Alphabet, path: [u8]) -> List<u8>? {
   end = layout.first_part_size(alphabet, path)
   if end == path.size { return part_of(alphabet, path) }
   joined(part_of(alphabet, path[..end]), separator, key_of(alphabet, path[end + 1..]))
+}
+
+// The prefix that a folder is written for, if there is one.
+pub spec fn prefix_at(alphabet: Alphabet, folder: [u8]) -> List<u8>? {
+  separator = try alphabet.separator
+  key = try key_of(alphabet, folder)
+  if path_of(alphabet, key, :folder) == folder { key + [separator] } else { none }
 }

@@ -5,6 +5,7 @@ import ./alphabet { Alphabet }
 import ./characters
 import ./keynames { Case, Codec, Storage }
 import ./layout
+import ./parts
 import ./proofs/text { char_of }
 import ./storage { is_stem_of }
 
@@ -144,7 +145,7 @@ fn folded_char(folding: Folding, c: Char) -> Char {
   }
 }
 
-// The next two require `tables_agree`, which proved.tests shows to be true for each Case.
+// The next three require `tables_agree`, which proved.tests shows to be true for each Case.
 pub fn keys_never_collide_in_any_script(
   storage: Storage,
   folding: Folding,
@@ -179,12 +180,83 @@ pub fn no_file_is_a_folder_in_any_script(
   codec = Codec.new(storage)
   file = codec.encode(key)
   other = codec.encode(other_key)
-  proof never_inside_when_folded(codec.alphabet, folding, file, other)
+  proof never_inside(codec.alphabet, file, other)
+  proof inside_when_folded(codec.alphabet, folding, file, other)
   proof_only(
     not (folded(storage.case, folding, file) + [Int('/')]).is_prefix_of(
       folded(storage.case, folding, other)
     )
   )
+}
+
+// Deleting a prefix's folder deletes all of the prefix's keys, and no others.
+pub fn a_folder_holds_just_its_keys(
+  storage: Storage,
+  folding: Folding,
+  prefix: [u8],
+  key: [u8],
+) -> ProofOnly<Bool> {
+  require tables_agree(storage.case)
+
+  claim if succeeds { result }
+
+  codec = Codec.new(storage)
+  folder = codec.folder_of(prefix) else return proof_only(true)
+  file = codec.encode(key)
+  spec above = prefix[..prefix.size - 1]
+  spec separator = codec.alphabet.separator else 0
+  prove prefix == above + [separator]
+  proof parts.path_is_sound(codec.alphabet, above, :folder, folder)
+  proof parts.inside_folder(codec.alphabet, separator, above, folder, key, file)
+  proof inside_when_folded(codec.alphabet, folding, folder, file)
+  spec inside = folded(storage.case, folding, folder) + [Int('/')]
+  proof_only(inside.is_prefix_of(folded(storage.case, folding, file)) == key.starts_with(prefix))
+}
+
+pub fn just_a_prefix_that_ends_with_the_separator_has_a_folder(
+  storage: Storage,
+  prefix: [u8],
+) -> Bool {
+  claim if succeeds { result }
+
+  ends_with_separator = prefix.last() is some(last) and storage.separator == Char(last)
+  (Codec.new(storage).folder_of(prefix) is not none) == ends_with_separator
+}
+
+// So renaming one prefix's folder to another's renames each key in it.
+pub fn a_key_keeps_its_path_inside_a_folder(
+  codec: Codec,
+  prefix: [u8],
+  key: [u8],
+) -> ProofOnly<Bool> {
+  claim result
+
+  folder = codec.folder_of(prefix) else return proof_only(true)
+  path = codec.encode(key)
+  whole = codec.encode(prefix + key)
+  spec above = prefix[..prefix.size - 1]
+  spec separator = codec.alphabet.separator else 0
+  prove prefix + key == above + [separator] + key
+  proof parts.written_apart(codec.alphabet, separator, above, key, :file)
+  proof_only(whole == folder + "/" + path)
+}
+
+pub fn every_prefix_comes_back(codec: Codec, prefix: [u8]) -> Bool {
+  claim result
+
+  folder = codec.folder_of(prefix) else return true
+  proof parts.path_is_sound(codec.alphabet, prefix[..prefix.size - 1], :folder, folder)
+  codec.folder_kind(folder) is :prefix(found) and found == prefix
+}
+
+// A walk that skips foreign folders misses no key.
+pub fn no_folder_of_a_key_is_foreign(codec: Codec, key: [u8], end: Int) -> Bool {
+  claim result
+
+  path = codec.encode(key)
+  if path.get(end) != '/' { return true }
+  proof parts.folders_are_known(codec.alphabet, key, path, end)
+  codec.folder_kind(path.bytes[..end]) is not :foreign
 }
 
 pub fn every_name_is_legal(storage: Storage, key: [u8]) -> ProofOnly<Bool> {

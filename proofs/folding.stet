@@ -73,7 +73,7 @@ spec fn can_all_be_written(case: Case, codes: [Int]) -> Bool {
 
 proof fn path_can_be_written(alphabet: Alphabet, path: [u8]) {
   require alphabet.storage.case is not :sensitive
-  require every name in path.parts('/') { layout.has_legal_characters(alphabet, name) }
+  require has_legal_names(alphabet, path)
 
   claim can_all_be_written(alphabet.storage.case, utf8_chars(path))
 
@@ -116,13 +116,16 @@ spec fn restored_code(case: Case, code: Int) -> Int {
 }
 
 proof fn folding_is_undone(alphabet: Alphabet, folding: Folding, path: [u8]) {
-  require all_fold_safely(alphabet.storage.case), layout.is_path(alphabet, path.parts('/'), :file)
+  require all_fold_safely(alphabet.storage.case), has_legal_names(alphabet, path)
 
   spec case = alphabet.storage.case
   spec codes = utf8_chars(path)
   spec seen = folded(case, folding, path)
   claim seen.size == codes.size
   claim every i in 0..codes.size { restored_code(case, seen[i]) == codes[i] }
+  claim if case is not :sensitive {
+    every i in 0..codes.size { seen[i] == Int(folded_char(folding, char_of(codes[i]))) }
+  }
 
   if case is not :sensitive {
     path_can_be_written(alphabet, path)

@@ -36,6 +36,7 @@ pub proof fn path_is_sound(alphabet: Alphabet, key: [u8], role: Role, path: [u8]
 
   claim key_of(alphabet, path) == key
   claim layout.is_path(alphabet, path.parts('/'), role)
+  claim not layout.is_after_piece(alphabet, path, path.size)
 
   decreases key.size
 

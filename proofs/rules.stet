@@ -9,8 +9,12 @@ spec fn is_in_case(case: Case, byte: u8) -> Bool {
   }
 }
 
+spec fn has_legal_names(alphabet: Alphabet, path: [u8]) -> Bool {
+  every name in path.parts('/') { layout.has_legal_characters(alphabet, name) }
+}
+
 proof fn in_one_case(alphabet: Alphabet, path: [u8]) {
-  require every name in path.parts('/') { layout.has_legal_characters(alphabet, name) }
+  require has_legal_names(alphabet, path)
 
   claim every byte in path { is_in_case(alphabet.storage.case, byte) }
 
@@ -48,21 +52,28 @@ proof fn never_inside(alphabet: Alphabet, file: [u8], other: [u8]) {
   }
 }
 
-proof fn never_inside_when_folded(alphabet: Alphabet, folding: Folding, file: [u8], other: [u8]) {
+// Ignoring case puts no path inside a folder, and takes none out of it.
+proof fn inside_when_folded(alphabet: Alphabet, folding: Folding, folder: [u8], path: [u8]) {
   require all_fold_safely(alphabet.storage.case)
-  require is_utf8(file), layout.is_path(alphabet, file.parts('/'), :file)
-  require is_utf8(other), layout.is_path(alphabet, other.parts('/'), :file)
+  require is_utf8(folder), has_legal_names(alphabet, folder)
+  require is_utf8(path), has_legal_names(alphabet, path)
 
   spec case = alphabet.storage.case
-  spec folder = folded(case, folding, file) + [Int('/')]
-  claim not folder.is_prefix_of(folded(case, folding, other))
+  spec seen = folded(case, folding, folder) + [Int('/')]
+  claim seen.is_prefix_of(folded(case, folding, path)) == path.starts_with(folder + "/")
 
-  if folder.is_prefix_of(folded(case, folding, other)) {
-    folding_is_undone(alphabet, folding, file)
-    folding_is_undone(alphabet, folding, other)
+  folding_is_undone(alphabet, folding, folder)
+  folding_is_undone(alphabet, folding, path)
+  if seen.is_prefix_of(folded(case, folding, path)) {
     character_is_restored(case, folding, '/')
-    prefix_of_characters(file + "/", other)
-    never_inside(alphabet, file, other)
+    prefix_of_characters(folder + "/", path)
+  }
+
+  if path.starts_with(folder + "/") {
+    prove path == folder + "/" + path[folder.size + 1..]
+    utf8_chars_join(folder, "/")
+    utf8_chars_join(folder + "/", path[folder.size + 1..])
+    prove Int(folded_char(folding, '/')) == Int('/')
   }
 }
 
