@@ -205,7 +205,6 @@ pub fn a_folder_holds_just_its_keys(
   file = codec.encode(key)
   spec above = prefix[..prefix.size - 1]
   spec separator = codec.alphabet.separator else 0
-  prove prefix == above + [separator]
   proof parts.path_is_sound(codec.alphabet, above, :folder, folder)
   proof parts.inside_folder(codec.alphabet, separator, above, folder, key, file)
   proof inside_when_folded(codec.alphabet, folding, folder, file)
@@ -236,7 +235,6 @@ pub fn a_key_keeps_its_path_inside_a_folder(
   whole = codec.encode(prefix + key)
   spec above = prefix[..prefix.size - 1]
   spec separator = codec.alphabet.separator else 0
-  prove prefix + key == above + [separator] + key
   proof parts.written_apart(codec.alphabet, separator, above, key, :file)
   proof_only(whole == folder + "/" + path)
 }

@@ -18,12 +18,8 @@ pub proof fn written_apart(
 
   end = above.find_or_end(separator)
   prove key.find_or_end(separator) == end
-  prove key[..end] == above[..end]
   if end < above.size {
-    prove key[end + 1..] == above[end + 1..] + [separator] + below
     written_apart(alphabet, separator, above[end + 1..], below, role)
-  } else {
-    prove key[end + 1..] == below and above[..end] == above
   }
 }
 
@@ -40,15 +36,10 @@ proof fn read_apart(alphabet: Alphabet, separator: Ascii, above: [u8], below: [u
   if end < above.size {
     first = above[..end]
     rest = above[end + 1..]
-    prove every at in 0..end { not layout.is_part_end(alphabet, first, at) } by {
-      prove not layout.is_part_end(alphabet, above, at)
-    }
 
     prove path == first + "/" + (rest + "/" + below)
     first_part_read(alphabet, separator, first, rest + "/" + below)
     read_apart(alphabet, separator, rest, below)
-  } else {
-    first_part_read(alphabet, separator, above, below)
   }
 }
 
@@ -67,12 +58,10 @@ pub proof fn inside_folder(
   claim file.starts_with(folder + "/") == key.starts_with(above + [separator])
 
   if key.starts_with(above + [separator]) {
-    prove key == above + [separator] + key[above.size + 1..]
     written_apart(alphabet, separator, above, key[above.size + 1..], :file)
   }
 
   if file.starts_with(folder + "/") {
-    prove file == folder + "/" + file[folder.size + 1..]
     path_is_sound(alphabet, above, :folder, folder)
     path_is_sound(alphabet, key, :file, file)
     read_apart(alphabet, separator, folder, file[folder.size + 1..])
@@ -92,18 +81,12 @@ proof fn folder_at(alphabet: Alphabet, key: [u8], path: [u8], at: Int) {
     part = key[..end]
     if part_path(alphabet, part, :folder) is some(first)
         and path_of(alphabet, key[end + 1..], :file) is some(below) {
-      prove path == first + "/" + below
-      prove at >= first.size or layout.is_part_end(alphabet, first, at)
-      prove path_of(alphabet, part, :folder) == first
-      if at == first.size {
-        prove path[..at] == first
-        path_is_sound(alphabet, part, :folder, first)
-      } else {
+      // No part ends inside `first`, and if this one is `first`, its prefix is `part`.
+      if at != first.size {
         inner = at - first.size - 1
-        prove layout.is_part_end(alphabet, below, inner)
         folder_at(alphabet, key[end + 1..], below, inner)
-        prove path[..at] == first + "/" + below[..inner]
         if key_of(alphabet, below[..inner]) is some(between) {
+          // The first part goes in front of the prefix that was found below it.
           written_apart(alphabet, separator, part, between, :folder)
           path_is_sound(alphabet, part + [separator] + between, :folder, path[..at])
         }
@@ -133,9 +116,6 @@ pub proof fn folders_are_known(alphabet: Alphabet, key: [u8], path: [u8], end: I
   prove every at in 0..end {
     not layout.is_part_end(alphabet, folder, at) or prefix_at(alphabet, folder[..at]) is not none
   } by {
-    if layout.is_part_end(alphabet, folder, at) {
-      folder_at(alphabet, key, path, at)
-      prove folder[..at] == path[..at]
-    }
+    if layout.is_part_end(alphabet, folder, at) { folder_at(alphabet, key, path, at) }
   }
 }

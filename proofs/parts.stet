@@ -45,9 +45,9 @@ pub proof fn path_is_sound(alphabet: Alphabet, key: [u8], role: Role, path: [u8]
     if part_path(alphabet, key[..end], :folder) is some(first)
         and path_of(alphabet, key[end + 1..], role) is some(below) {
       path_is_sound(alphabet, key[end + 1..], role, below)
+
+      // The reader cuts the path just where the writer joined it.
       first_part_read(alphabet, separator, first, below)
-      paths_joined(alphabet, first, below, role)
-      prove key == key[..end] + [separator] + key[end + 1..]
     }
   }
 }
@@ -58,19 +58,4 @@ proof fn first_part_read(alphabet: Alphabet, separator: Ascii, first: [u8], belo
   spec path = first + "/" + below
   claim key_of(alphabet, path)
     == joined(part_of(alphabet, first), separator, key_of(alphabet, below))
-
-  prove layout.is_part_end(alphabet, path, first.size)
-  end = layout.first_part_size(alphabet, path)
-  prove end >= first.size or layout.is_part_end(alphabet, first, end)
-  prove end == first.size
-  prove path[..end] == first and path[end + 1..] == below
-}
-
-proof fn paths_joined(alphabet: Alphabet, folder: [u8], below: [u8], role: Role) {
-  require alphabet.separator is not none, layout.is_path(alphabet, folder.parts('/'), :folder)
-  require layout.is_path(alphabet, below.parts('/'), role)
-
-  claim layout.is_path(alphabet, (folder + "/" + below).parts('/'), role)
-
-  parts_join(folder, '/', below)
 }

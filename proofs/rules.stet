@@ -26,10 +26,7 @@ proof fn in_one_case(alphabet: Alphabet, path: [u8]) {
     byte_in_case(alphabet, name, byte)
   }
 
-  if end < path.size {
-    prove path == name + ['/'] + path[end + 1..]
-    in_one_case(alphabet, path[end + 1..])
-  }
+  if end < path.size { in_one_case(alphabet, path[end + 1..]) }
 }
 
 proof fn byte_in_case(alphabet: Alphabet, name: [u8], byte: u8) {
