@@ -20,16 +20,63 @@ fn main() {
 
 | Call | What it does |
 |-|-|
-| `Codec.new(storage)` | Makes a codec for a storage system. It fails if the storage allows too little to spell every key. |
-| `encode(key)` | Returns the relative path for a key, which is any text or bytes. A slash in it is escaped, so `a` and `a/b` can both be files. A long key's path has folders, which you have to create. |
+| `Codec.new(storage)` | Makes a codec for a storage system. It fails if the storage allows too little to spell every key, or the separator isn't ASCII. |
+| `encode(key)` | Returns the relative path for a key, which is any text or bytes. A slash in it is escaped, unless that's the separator, and either way `a` and `a/b` can both be files. If a key is long or has a separator in it, its path has folders, which you have to create. |
 | `decode(path)` | Returns the key's bytes, or none if `encode` couldn't have produced the path. |
 | `decode_text(path)` | The same, for a program whose keys are all text. |
 | `decode_listing(paths)` | Sorts files into `entries`, which have a `path` and a `key`, and `strays`. |
+| `folder_of(prefix)` | Returns the folder that holds exactly the keys that start with a prefix, with no slash on the end. It's none unless the prefix ends with the separator. |
+| `folder_kind(path)` | Says whether a folder is a prefix's (`:prefix(bytes)`), a piece of a long name that you have to enter (`:piece`), or one that you can skip (`:foreign`). |
 
 The package touches no files itself. demo/main.stet is a small cache that does:
 
     stet build demo/main.stet -o tmp/demo
     tmp/demo tmp/cache README.md nul.txt a a/b
+
+## Keys that are paths
+With a separator, a key's folders are real folders. So a sync tool can list, rename or delete all the keys under a prefix without decoding the others:
+
+```stet
+import io
+import local/keynames { Codec, Storage }
+
+fn main() {
+  codec = Codec.new(Storage { ..keynames.portable, separator: '/' })
+  store = io.Folder.open_or_create("store")
+  for key in ["photos/2026/beach.jpg", "drafts/v1.2/Notes", "trash/old.txt", "trash"] {
+    path = codec.encode(key)  // The first is its own path.
+    make_parents(store, path)
+    store.save(path, "contents")
+  }
+
+  // Rename each key that starts with drafts/, and delete each one that starts with trash/.
+  renamed = folder_of(codec, "Reports/2026/")
+  make_parents(store, renamed)
+  store.rename_new(folder_of(codec, "drafts/"), renamed)
+  store.remove_tree(folder_of(codec, "trash/"))
+
+  // Walk the store, and stay out of folders like .git.
+  for entry in store.walk(enter: path => codec.folder_kind(path) is not :foreign) {
+    if entry.stat.kind is :file {
+      if codec.decode_text(entry.name) is some(key) { Console.print("key: {key}") }
+    } else if codec.folder_kind(entry.name) is :prefix(prefix) {
+      Console.print("prefix: {prefix.utf8_lossy()}")
+    }
+  }
+}
+
+fn folder_of(codec: Codec, prefix: Str) -> Text {
+  codec.folder_of(prefix) else panic("a prefix has to end with the separator")
+}
+
+fn make_parents(store: io.Folder, path: Str) {
+  if path.cut_last('/') is (parent, some(_)) { store.make_folders(parent) }
+}
+```
+
+Renaming or deleting a folder takes any strays in it along. A foreign folder with an ordinary name, such as `build`, is the right spelling of the prefix `build/`, so it isn't called foreign.
+
+**Adding a separator makes a new description,** and so does changing it. Under the new one, old files may be strays or read as other keys. With `/`, the old `a%2fb.txt` is a stray, and so is any file without a dot. To move a store over, decode each path with the old description and encode its key with the new one, into another folder.
 
 ## Describing a storage
 Use `linux`, `macos`, `windows` or `portable`, which suits all three, or write your own:
@@ -47,6 +94,7 @@ storage = keynames.Storage { forbidden: "#?", reserved_names: ["index"], max_nam
 | `case` | `:ignored` | `:sensitive`, `:ignored`, or `:uppercased` if names are listed in capitals |
 | `non_ascii` | `:normalization_ignored` | `:exact`, `:normalization_ignored` (APFS), `:decomposed` (HFS+) or `:forbidden` |
 | `max_name_bytes` | 255 | The limit on each name. The whole path has none, and grows with the key. |
+| `separator` | none | One ASCII character, such as `'/'` or `':'`, that splits keys into folders. No ready-made description has one. |
 
 A storage that also limits whole paths will refuse those of long keys. On Linux, a plain `open` refuses the path of a 4,200-byte key, and where Windows keeps its limit of 260 characters, nearly any key that needs a folder is too long.
 
@@ -74,6 +122,19 @@ These are the paths under `portable`.
 | 300 times `a` | `aaa…a+/aa…a` | A long key is spread over folders, whose names end with `+`. |
 | the empty key | `+` | |
 
+With a separator, a key is split into parts, which may be empty. The last is the file, and the others are folders. Each part is spelled as a whole key is above. These are the paths under `portable` with `/`.
+
+| Key | Path | Why |
+|-|-|-|
+| `photos/2026/beach.jpg` | `photos/2026/beach.jpg` | Ordinary paths stay as they are. |
+| `a/b` | `a/b%` | A file's name with no dot ends with `%`, so `a` can be a file too. |
+| `v1.2/notes.txt` | `v1.2%/notes.txt` | So does a folder's name that has a dot. |
+| `etc./a.` | `etc%2e/a%2e%` | An escaped dot is no dot. |
+| `.git/config` | `+.git%/config%` | A name is judged with its `%` on, and then gets `+` if it needs one. |
+| `/a.txt` | `+/a.txt` | An empty part is `+` as a folder. |
+| `a/` | `a/%` | As a file, it's `%`. |
+| 255 times `a` | `aaa…a+/a%` | The `%` counts toward the limit. Only a long part's last name can have it, going by the dots in that name. |
+
 If the storage forbids `%`, `^` or `+`, another character takes its place.
 
 Where normalization is ignored, a character is kept if NFC wouldn't change it together with all that's been kept since the last escape. Where names are decomposed, the same goes for NFD. So U+09BE is kept after most letters, and escaped after U+09C7, which NFC would join it to. This is decided on the characters as they're written, without capital marks, and before a long key is cut into names.
@@ -81,25 +142,31 @@ Where normalization is ignored, a character is kept if NFC wouldn't change it to
 There's one limit. Where normalization is ignored, an accent from U+0300 to U+036F that can join some character is always escaped, since it could join a hex digit or a mark. So `q` and U+0301 is `q%cc%81`. An accented letter that's one character, such as `é`, is kept.
 
 ## What's proved
-For every description that `Codec.new` accepts, and every key (proved.stet, and the claims in keynames.stet):
+For every description that `Codec.new` accepts, with any separator or none, and every key (proved.stet, and the claims in keynames.stet):
 - A key's path decodes to exactly that key, and so does a text key's with `decode_text`. That gives none for a key that isn't UTF-8.
 - `decode_listing` puts each path in `entries` or `strays`, just as `decode` would judge it, and keeps their order. A key's file is never lost or called a stray, and each entry is the very file that its key is stored in.
 - No name in a path is empty, `.`, `..` or too long, has a forbidden character, or starts or ends with one that's forbidden there.
 - No name is a reserved name or has a reserved stem, once those are case-folded and normalized as the description says. The proof compares bytes with that form. That no other name is the same to the storage is only tested.
 - Two keys never have the same path, and one key's file is never another's folder. Where the storage ignores case, both hold in every script, whether it lowercases or uppercases each character, or uses Unicode's simple or full folding. Beyond ASCII, the proof requires one fact about single characters, which proved.tests checks for each of them. It doesn't cover normalization.
 - No two paths decode to the same key. This is checked on every call: `decode` encodes the key again and compares.
+- A prefix has a folder just if it ends with the separator. That folder holds the file of each key that starts with the prefix, and of no other. This holds where case is ignored too, in the same ways and with the same fact required as above. It doesn't cover normalization.
+- The path of a prefix followed by any key is the prefix's folder, a slash, and that key's own path.
+- `folder_kind` gives a prefix's folder its prefix back, and calls no folder in any key's path foreign.
+- It gives a prefix for no other path. This is checked on every call: it works out the prefix's folder again and compares.
 
 For any input:
-- `Codec.new` accepts a description that has a limit of 3 bytes or more, doesn't forbid a hex digit, `%`, `+` or `^`, and reserves no name that starts with one of those marks. The proof takes the package's word for how reserved names are folded.
-- Each of the five calls finishes, and can't panic, short of running out of memory.
+- `Codec.new` accepts a description that has a limit of 3 bytes or more, doesn't forbid a hex digit, `%`, `+` or `^`, reserves no name that starts with one of those marks, and has an ASCII separator or none. The proof takes the package's word for how reserved names are folded.
+- Each of the seven calls finishes, and can't panic, short of running out of memory.
 
 The proofs take the unicode library's word for case and normal forms.
 
 ## What's only tested
 - That paths stay distinct under normalization, alone or with case ignored too, and are listed unchanged. Every character is tried against Unicode 17, and generated keys are stored on a model of the storage.
+- That a prefix's folder holds just its keys under normalization too. Short and generated keys are compared as that model would compare them.
+- Which of the other folders are pieces and which are foreign. Every short path of a few characters is compared with a plain version of the rule.
 - That a character is escaped only for a join or a swap that would happen. Every pair of marks is tried against Unicode 17, and so is each character that can join another, after nearly every character. Apart from Hangul, each pair that joins is also tried with every mark between.
 - That a reserved name is matched in all its cases and normal forms, under six ways of ignoring case. Each character that has another form is tried as a reserved name, apart from most Hangul syllables, and so are short runs of letters and accents.
-- The spellings in the table above, how few marks capitals take, which spare marks are used, and which of the other descriptions are refused.
+- The spellings in the tables above, how few marks capitals take, which spare marks are used, and which of the other descriptions are refused.
 - That the format stays the same from one version to the next. tests/format.tests pins the ready-made descriptions, the defaults, the spare marks and every character's spelling. tests/plain_format.tests compares paths with a second, plain version of the format.
-- That a key of one letter and a million marks is encoded and decoded in good time.
+- That a key of one letter and a million marks is encoded and decoded in good time, and so is one of a million separators. A folder that's a million deep is found and recognized in good time too.
 - That the four ready-made descriptions suit their systems. tests/systems.tests judges their paths by each system's rules, written out separately. Those rules weren't checked on macOS or Windows: paths have only been tried on a real Linux file system.

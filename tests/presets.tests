@@ -50,6 +50,11 @@ test "the paths that README.md shows" {
   expect codec.encode("a".repeat(300)) == "a".repeat(254) + "+/" + "a".repeat(46)
   expect codec.encode("") == "+"
 
+  // tests/separator.tests has the other rows of the second table.
+  tree = Codec.new(keynames.Storage { ..portable, separator: '/' })
+  expect tree.encode("a".repeat(255)) == "a".repeat(254) + "+/a%"
+  expect tree.decode(each("a%2fb.txt", "notes")) is none
+
   storage = keynames.Storage { forbidden: "#?", reserved_names: ["index"], max_name_bytes: 143 }
   expect Codec.new(storage).encode("index") == "+index"
 }
