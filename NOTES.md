@@ -1,10 +1,14 @@
 # Notes
 
 ## Open questions about the spec
-None.
+The ticket for extensions says that a key's path is today's with the extension on the end. In three places that would break a rule below, so the rule is kept. Are these the answers that you want? By rule 6, the first two can't change once files have been written.
+
+- **The file's name would be reserved (rule 2).** It gets `+` in front, so under `portable` with `.db`, `thumbs` is `+thumbs.db`.
+- **The file's name would be too long (rule 2).** It becomes one more piece, which holds as much as it can, and the file has what's left, which may be nothing. With `.json`, 251 times `a` is `aaa…a+/+.json`.
+- **The extension doesn't suit the storage (rules 2 and 4).** The description is refused if the storage forbids one of the extension's characters where it stands, or the limit leaves no byte before it. So it is if the extension ends with a letter that stands in for `+`, or with a separator for `%`, since folders end with those. Picking another mark would work too, but would change the folders, which the ticket says stay as they are.
 
 ## Rules that must always hold
-Each holds with any separator, and with none.
+Each holds with any separator and any extension, and with none.
 
 1. I get every key back exactly from its path.
 2. My storage accepts every path: no name has a forbidden character, is reserved or is too long, and no path leaves my folder. This promises nothing about the length of a whole path.
@@ -16,6 +20,8 @@ Each holds with any separator, and with none.
 8. A prefix's folder holds exactly the keys that start with that prefix, however my storage compares names. The path of a prefix followed by any key is the prefix's folder, a slash, and that key's own path, so renaming the folder renames them all.
 9. No folder in any key's path is called foreign.
 10. Time stays in proportion to the key's length, even for a million separators.
+11. With an extension, every key's file ends with it, and no file without it is ever taken for a key.
+12. A description without an extension gives every answer that it gave before there were extensions.
 
 ## Other rules that a user would notice
 - Control and format characters, those that Unicode calls default-ignorable, spaces other than U+0020, U+FFFD, private-use characters and any added after Unicode 9 are always escaped. A symbol that only looks blank, such as U+2800, is kept.
@@ -28,5 +34,7 @@ Each holds with any separator, and with none.
 - The separator is matched exactly, so with `x` the key `aXb` has one part. It's never written for itself, so the storage may forbid it, and it may be a mark, a dot or a control character without changing which marks are used.
 - A folder's path has to match byte for byte too. The empty path is foreign, and so is one with a slash at either end, so don't ask about the top itself.
 - A piece is judged only by its ending and its place, so a foreign folder named `c++` is a piece. The files in it are still strays.
+- A file keeps a `+` that it only needed without the extension, so under `portable` with `.json`, `thumbs.db` is `+thumbs.db.json`.
+- An extension is never escaped or split, and doesn't change which marks are used. It may have the separator in it, or a letter that serves as a mark. An empty one is refused, and isn't taken for none.
 - A description is refused if its limit is under 3 bytes, if its separator isn't ASCII, if it forbids a hex digit inside or at the end of a name, or if it leaves too few characters for marks.
 - `windows` and `portable` escape `~`, which could spell another file's short alias. They keep keys off `desktop.ini`, `thumbs.db` and names that start with `$`, but not off `pagefile.sys` or `System Volume Information`, which are only at the top of a drive. `macos` and `portable` keep keys off names that start with a dot, such as `.DS_Store`.
