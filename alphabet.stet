@@ -19,6 +19,8 @@ pub type Alphabet {
   pub readonly capital_mark: Ascii?,
   // The byte that a key is split into parts at.
   pub readonly separator: Ascii?,
+  // What ends each file's name, in the case that it's written in. It's empty if there's none.
+  pub readonly extension: Text,
 }
   claim @storage.max_name_bytes >= min_name_limit
   claim every value in 0..16 {
@@ -57,13 +59,26 @@ pub fn Alphabet.new(described: Storage) -> Alphabet fails Unusable {
     choose_mark(storage, '^', [escape_mark, joiner])
   }
 
-  Alphabet { storage, escape_mark, joiner, capital_mark, separator: separator_of(described) }
+  separator = separator_of(described)
+  extension = extension_of(storage)
+  Alphabet { storage, escape_mark, joiner, capital_mark, separator, extension }
 }
 
 fn separator_of(storage: Storage) -> Ascii? fails Unusable {
   separator = storage.separator else return none
   if not characters.is_ascii(separator) { fail :separator_not_ascii }
   Ascii(Int(separator))
+}
+
+fn extension_of(storage: Storage) -> Text fails Unusable {
+  extension = storage.extension else return ""
+  if not is_well_formed(extension) { fail :extension_malformed }
+  if storage.case is :uppercased { extension.upper_ascii() } else { extension }
+}
+
+fn is_well_formed(extension: [u8]) -> Bool {
+  after_dot = extension.strip_prefix(".") else return false
+  1 <= after_dot.size <= 8 and after_dot.all(byte => byte is 'a'..='z' | '0'..='9')
 }
 
 fn choose_mark(storage: Storage, usual: Ascii, taken: [Ascii]) -> Ascii fails Unusable {

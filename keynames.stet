@@ -60,7 +60,8 @@ fn windows_devices() -> List<Text> {
 // Converts between keys and paths for one storage system.
 pub type Codec { internal alphabet: Alphabet }
 
-// Fails if the storage allows too little to spell every key, or the separator isn't ASCII.
+// Fails if the storage allows too little to spell every key, the separator isn't ASCII, or the
+// extension can't be used.
 pub fn Codec.new(storage: Storage) -> Codec fails Unusable {
   claim if succeeds { result.alphabet.storage == storage.with_names_as_written() }
   claim if succeeds { result.alphabet.storage.case == storage.case }
@@ -80,7 +81,7 @@ pub fn Codec.encode(self, key: [u8]) -> Text {
 
   path = parts.write(@alphabet, key, :file)
   proof parts.path_is_sound(@alphabet, key, :file, path)
-  path
+  path + @alphabet.extension
 }
 
 // Returns the key that `encode` gives this path to, or none if there's no such key.
@@ -89,7 +90,7 @@ pub fn Codec.decode(self, path: [u8]) -> List<u8>? {
   claim terminates
   claim never panics
 
-  key = try parts.read(@alphabet, path)
+  key = try parts.read(@alphabet, try path.strip_suffix(@alphabet.extension))
 
   // Many spellings read as the same key. Accepting a second one would let a stray file pass for it.
   if @encode(key).bytes == path { key } else { none }

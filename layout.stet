@@ -7,7 +7,7 @@
 //
 // With a separator, the last name may be a folder's too. So that no name is used for both, an
 // escape mark ends a file's name that has no dot, and a folder's name that has one. A spelling
-// never ends with that mark.
+// never ends with that mark. A file that gets an extension has a dot, so it isn't marked.
 import ./alphabet { Alphabet }
 import ./proofs/text { char_of }
 import ./spelling { ends_well, has_end_mark, is_spelling }
@@ -139,7 +139,13 @@ fn cut_name(alphabet: Alphabet, rest: Str, role: Role, room: Int) -> (Text, Size
 }
 
 fn needs_end_mark(alphabet: Alphabet, name: Str, role: Role) -> Bool {
-  alphabet.separator is not none and name.has('.') == (role is :folder)
+  alphabet.separator is not none
+    and not gets_extension(alphabet, role)
+    and name.has('.') == (role is :folder)
+}
+
+fn gets_extension(alphabet: Alphabet, role: Role) -> Bool {
+  role is :file and not alphabet.extension.is_empty()
 }
 
 // The claims above are written in terms of these definitions, and those in proofs/layout.stet.

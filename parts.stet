@@ -6,7 +6,8 @@ import ./spelling
 
 part proofs/parts, proofs/folders
 
-// Returns the path in which a key's last part has this role, and the others are folders.
+// Returns the path in which a key's last part has this role, and the others are folders. The caller
+// adds any extension.
 pub fn write(alphabet: Alphabet, key: [u8], role: Role) -> Text {
   claim path_of(alphabet, key, role) == result
 

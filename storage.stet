@@ -23,6 +23,8 @@ pub data Storage {
   max_name_bytes: Int = 255,
   // An ASCII character that splits each key into folders and a file, as "/" does in a path.
   separator: Char? = none,
+  // What every file's name ends with: a dot and one to eight small ASCII letters or digits.
+  extension: Text? = none,
 }
 
 pub type Case =
@@ -144,6 +146,7 @@ pub type Unusable =
   | digit_forbidden(Char)
   | too_few_characters
   | separator_not_ascii
+  | extension_malformed
 
 Unusable is Shown {
   fn text(self) -> Text {
@@ -152,6 +155,8 @@ Unusable is Shown {
       :digit_forbidden(digit) => "escapes need the hex digit {digit}, which the storage forbids"
       :too_few_characters => "the storage allows too few characters to spare some as marks"
       :separator_not_ascii => "the separator has to be an ASCII character"
+      :extension_malformed =>
+        "an extension has to be a dot and 1 to 8 small ASCII letters or digits"
     }
   }
 }

@@ -41,6 +41,7 @@ test "a description's defaults haven't changed" {
     non_ascii: :normalization_ignored,
     max_name_bytes: 255,
     separator: none,
+    extension: none,
   }
 }
 

@@ -1,0 +1,80 @@
+// How a description's extension ends each file's name.
+import keynames { Codec, Storage, linux, portable }
+
+const json = Storage { ..portable, extension: ".json" }
+const tree = Storage { ..json, separator: '/' }
+
+fn expect_path(storage: Storage, key: Str, path: Str) {
+  codec = Codec.new(storage)
+  expect codec.encode(key) == path
+  expect codec.decode_text(path) == key
+}
+
+test "the extension is added, even if the key already ends that way" {
+  expect_path(json, "user42", "user42.json")
+  expect_path(json, "a/b?", "a%2fb%3f.json")
+  expect_path(json, "report.json", "report.json.json")
+  expect_path(Storage { ..portable, extension: ".db" }, "users", "users.db")
+  expect_path(Storage { ..linux, extension: ".mp3" }, "Song", "Song.mp3")
+}
+
+test "the key is spelled as it is without one" {
+  expect_path(json, "ReadMe", "^read^me.json")
+  expect_path(json, "DRAFT", "^^draft.json")
+  expect_path(json, "a.", "a%2e.json")
+  expect_path(json, "nul", "+nul.json")
+  expect_path(json, "", "+.json")
+  expect_path(json, "thumbs.db", "+thumbs.db.json")
+  expect_path(Storage { ..linux, extension: ".json" }, "", "+.json")
+  expect_path(Storage { ..linux, extension: ".json" }, ".", "+..json")
+}
+
+test "a file that lacks the extension, or has it in another case, is a stray" {
+  codec = Codec.new(json)
+  expect codec.decode(each("user42", "user42.JSON", "user42.json.tmp", "user42%2ejson")) is none
+  expect codec.decode(each("^^draft^.json", ".json", "+", "")) is none
+
+  listing = codec.decode_listing(["a.json", "notes.txt", "b.json"])
+  expect listing.entries.map(entry => entry.key.utf8_lossy()) == ["a", "b"]
+  expect listing.strays == ["notes.txt"]
+}
+
+test "with a separator, a file gets the extension and no mark" {
+  expect_path(tree, "a", "a.json")
+  expect_path(tree, "a/b", "a/b.json")
+  expect_path(tree, "a/", "a/+.json")
+  expect_path(tree, "v1.2/Notes", "v1.2%/^notes.json")
+  expect_path(tree, "a.json/nul", "a.json%/+nul.json")
+  expect_path(Storage { ..json, separator: '.' }, "a.json", "a/json.json")
+  expect Codec.new(tree).decode(each("a%", "a%.json", "a.json/b.json")) is none
+}
+
+test "folders don't get it" {
+  codec = Codec.new(tree)
+  expect codec.folder_of("v1.2/") == "v1.2%"
+  expect codec.folder_kind("v1.2%") == :prefix(copy "v1.2/".bytes)
+  expect codec.folder_kind("a.json") == :foreign
+  expect_path(json, "a".repeat(300), "a".repeat(254) + "+/" + "a".repeat(46) + ".json")
+}
+
+test "where names are listed in capitals, so is the extension" {
+  storage = Storage { extension: ".db", case: :uppercased }
+  expect_path(storage, "users", "USERS.DB")
+  expect_path(storage, "Users", "^USERS.DB")
+  expect Codec.new(storage).decode("USERS.db") is none
+}
+
+test "an extension is a dot and one to eight small letters or digits" {
+  for extension in ["json", ".", ".JSON", ".tar.gz", ".c++", ".markdown2", "", ".é", ".a/b"] {
+    expect Codec.new(Storage { ..portable, extension }) fails :extension_malformed
+  }
+
+  for extension in [".markdown", ".c", ".7z", ".09"] {
+    expect_path(Storage { ..portable, extension }, "a", "a{extension}")
+  }
+}
+
+test "without an extension, a key's ending is its own" {
+  expect_path(portable, "user42", "user42")
+  expect_path(portable, "user42.json", "user42.json")
+}
