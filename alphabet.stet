@@ -61,6 +61,14 @@ pub fn Alphabet.new(described: Storage) -> Alphabet fails Unusable {
 
   separator = separator_of(described)
   extension = extension_of(storage)
+
+  // These marks end folders' names, and may be letters. A file mustn't end as a folder does.
+  if extension.bytes.last() is some(last) {
+    if last == joiner or last == escape_mark and separator is not none {
+      fail :extension_ends_with_mark(Char(last))
+    }
+  }
+
   Alphabet { storage, escape_mark, joiner, capital_mark, separator, extension }
 }
 
@@ -73,7 +81,15 @@ fn separator_of(storage: Storage) -> Ascii? fails Unusable {
 fn extension_of(storage: Storage) -> Text fails Unusable {
   extension = storage.extension else return ""
   if not is_well_formed(extension) { fail :extension_malformed }
-  if storage.case is :uppercased { extension.upper_ascii() } else { extension }
+  if extension.size >= storage.max_name_bytes { fail :extension_too_long }
+
+  written: Text = if storage.case is :uppercased { extension.upper_ascii() } else { extension }
+  for at, byte in written.bytes {
+    c = Char(byte)
+    if not allows(storage, c, is_last: at == written.size - 1) { fail :extension_forbidden(c) }
+  }
+
+  written
 }
 
 fn is_well_formed(extension: [u8]) -> Bool {

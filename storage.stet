@@ -147,6 +147,9 @@ pub type Unusable =
   | too_few_characters
   | separator_not_ascii
   | extension_malformed
+  | extension_too_long
+  | extension_forbidden(Char)
+  | extension_ends_with_mark(Char)
 
 Unusable is Shown {
   fn text(self) -> Text {
@@ -157,6 +160,9 @@ Unusable is Shown {
       :separator_not_ascii => "the separator has to be an ASCII character"
       :extension_malformed =>
         "an extension has to be a dot and 1 to 8 small ASCII letters or digits"
+      :extension_too_long => "the extension has to be shorter than max_name_bytes"
+      :extension_forbidden(c) => "the extension has the character {c} where the storage forbids it"
+      :extension_ends_with_mark(mark) => "the extension can't end with {mark}, which marks folders"
     }
   }
 }

@@ -74,6 +74,51 @@ test "an extension is a dot and one to eight small letters or digits" {
   }
 }
 
+test "an extension that the storage forbids is refused" {
+  expect Codec.new(Storage { ..json, forbidden: "." }) fails :extension_forbidden('.')
+  expect Codec.new(Storage { ..json, forbidden: "s" }) fails :extension_forbidden('s')
+  expect Codec.new(Storage { ..json, forbidden_last: "n" }) fails :extension_forbidden('n')
+  expect_path(Storage { ..json, forbidden_first: ".j", forbidden_last: ".jso" }, "a", "a.json")
+
+  // It's judged as it's written.
+  capitals = Storage { ..json, case: :uppercased }
+  expect Codec.new(Storage { ..capitals, forbidden: "S" }) fails :extension_forbidden('S')
+  expect_path(Storage { ..capitals, forbidden: "s" }, "a", "A.JSON")
+}
+
+test "so is one that leaves no room for a name" {
+  expect Codec.new(Storage { ..json, max_name_bytes: each(3, 4, 5) }) fails :extension_too_long
+  expect_path(Storage { ..json, max_name_bytes: 6 }, "a", "a.json")
+  expect_path(Storage { ..json, max_name_bytes: 6 }, "", "+.json")
+}
+
+// With these forbidden, z is the next spare mark.
+const punctuation = "=_-!@,#$&;"
+
+test "so is one that ends with a letter that ends folders" {
+  // The file of `abc` would be the first piece of `abc.ghij`.
+  z_joins = Storage { forbidden: "+{punctuation}", max_name_bytes: 6 }
+  expect_path(z_joins, "abc.ghij", "abc.gz/hij")
+  expect Codec.new(Storage { ..z_joins, extension: ".gz" }) fails :extension_ends_with_mark('z')
+  expect Codec.new(Storage {
+    ..z_joins,
+    extension: ".gz",
+    case: :uppercased,
+  }) fails :extension_ends_with_mark('Z')
+
+  // The file of `abc` would be the folder of `abc.g/`.
+  z_escapes = Storage { forbidden: "%{punctuation}", separator: '/' }
+  expect Codec.new(z_escapes).folder_of("abc.g/") == "abc.gz"
+  expect Codec.new(Storage { ..z_escapes, extension: ".gz" }) fails :extension_ends_with_mark('z')
+}
+
+test "any other mark in an extension is just a letter" {
+  expect_path(Storage { forbidden: "+{punctuation}", extension: ".zip" }, "", "z.zip")
+  expect_path(Storage { forbidden: "%{punctuation}", extension: ".gz" }, "/", "z2f.gz")
+  expect_path(Storage { forbidden: "^{punctuation}", extension: ".gz" }, "A", "za.gz")
+  expect_path(Storage { ..tree, forbidden: "%{punctuation}", extension: ".zip" }, "/", "+/+.zip")
+}
+
 test "without an extension, a key's ending is its own" {
   expect_path(portable, "user42", "user42")
   expect_path(portable, "user42.json", "user42.json")
