@@ -8,6 +8,8 @@
 // With a separator, the last name may be a folder's too. So that no name is used for both, an
 // escape mark ends a file's name that has no dot, and a folder's name that has one. A spelling
 // never ends with that mark. A file that gets an extension has a dot, so it isn't marked.
+//
+// The extension isn't added here, but a file's name is chosen so that it's legal with it on.
 import ./alphabet { Alphabet }
 import ./proofs/text { char_of }
 import ./spelling { ends_well, has_end_mark, is_spelling }
@@ -37,8 +39,8 @@ pub fn lay_out(alphabet: Alphabet, spelling: Str, role: Role) -> Text {
     proof part_continued(alphabet, path, name)
     proof spelling_cut(alphabet, rest, used)
     path.add(name)
+    if not ends_with_piece(alphabet, name) { return path }
     rest = rest[used..]
-    if rest.is_empty() { return path }
     path.push('/')
   }
 }
@@ -98,17 +100,36 @@ fn next_name(alphabet: Alphabet, rest: Str, role: Role) -> (Text, Size) {
 
   claim holds_start(alphabet, result.0, rest, result.1, role) and is_legal_name(alphabet, result.0)
 
+  (name, used) = legal_name(alphabet, rest, role, may_be_last: true)
+  if used < rest.size or not gets_extension(alphabet, role) { return (name, used) }
+
+  // The name only changes if the extension would make it reserved or too long. Then a piece may
+  // hold all of `rest`, and leave the file just a joiner.
+  is_refused = alphabet.storage.refuses_start(name + alphabet.extension)
+  file = if is_refused { "{Char(alphabet.joiner)}{name}" } else { name }
+  if file.size + alphabet.extension.size <= alphabet.storage.max_name_bytes { return (file, used) }
+  legal_name(alphabet, rest, role, may_be_last: false)
+}
+
+// Like `next_name`, but takes no account of the extension.
+fn legal_name(alphabet: Alphabet, rest: Str, role: Role, may_be_last: Bool) -> (Text, Size) {
   limit = alphabet.storage.max_name_bytes
-  (name, used) = cut_name(alphabet, rest, role, limit)
+  (name, used) = cut_name(alphabet, rest, role, may_be_last, limit)
   if not alphabet.storage.refuses_start(name) { return (name, used) }
 
-  (shorter, used_by_shorter) = cut_name(alphabet, rest, role, limit - 1)
+  (shorter, used_by_shorter) = cut_name(alphabet, rest, role, may_be_last, limit - 1)
   proof joiner_in_front(alphabet, shorter, rest, used_by_shorter, role)
   ("{Char(alphabet.joiner)}{shorter}", used_by_shorter)
 }
 
 // The last name holds all of `rest`. If that doesn't fit, a piece holds as much as it can.
-fn cut_name(alphabet: Alphabet, rest: Str, role: Role, room: Int) -> (Text, Size) {
+fn cut_name(
+  alphabet: Alphabet,
+  rest: Str,
+  role: Role,
+  may_be_last: Bool,
+  room: Int,
+) -> (Text, Size) {
   proved require is_spelling(alphabet, rest) and ends_well(alphabet, rest)
   proved require not has_end_mark(alphabet, rest)
   proved require room >= alphabet.storage.max_name_bytes - 1
@@ -119,14 +140,14 @@ fn cut_name(alphabet: Alphabet, rest: Str, role: Role, room: Int) -> (Text, Size
   proof nothing_to_strip(alphabet, rest)
 
   // The size comes first, or a long part would be searched for a dot once for each piece.
-  if rest.size <= room {
+  if may_be_last and rest.size <= room {
     if not needs_end_mark(alphabet, rest, role) { return (rest, rest.size) }
     proof mark_behind(alphabet, rest)
     if rest.size < room { return ("{rest}{Char(alphabet.escape_mark)}", rest.size) }
   }
 
   proof first_char_fits(alphabet, rest)
-  var end = room - 1
+  var end = min(room - 1, rest.size)
   while not rest.is_boundary(end) {
     invariant utf8_width(rest[0]) <= end < room
 

@@ -64,6 +64,36 @@ test "where names are listed in capitals, so is the extension" {
   expect Codec.new(storage).decode("USERS.db") is none
 }
 
+test "a name that the extension would make reserved gets a joiner in front" {
+  db = Storage { ..portable, extension: ".db" }
+  expect_path(db, "thumbs", "+thumbs.db")
+  expect_path(Storage { ..db, separator: '/' }, "thumbs/thumbs", "thumbs/+thumbs.db")
+  expect_path(Storage { ..db, case: :uppercased }, "thumbs", "+THUMBS.DB")
+  expect_path(Storage { ..portable, extension: ".ini" }, "desktop", "+desktop.ini")
+  expect_path(Storage { ..json, reserved_stems: ["a.json"] }, "a", "+a.json")
+  expect_path(db, "a".repeat(254) + "thumbs", "a".repeat(254) + "+/+thumbs.db")
+  expect Codec.new(db).decode(each("thumbs.db", "+users.db")) is none
+}
+
+test "a name that it would make too long becomes a piece" {
+  expect_path(json, "a".repeat(250), "a".repeat(250) + ".json")
+  expect_path(json, "a".repeat(251), "a".repeat(251) + "+/+.json")
+  expect_path(json, "a".repeat(254), "a".repeat(254) + "+/+.json")
+  expect_path(json, "a".repeat(255), "a".repeat(254) + "+/a.json")
+  expect Codec.new(json).decode(each("a".repeat(251) + ".json", "a+/+.json")) is none
+
+  // What's left may be too long again, even if it's one character.
+  expect_path(Storage { ..json, max_name_bytes: 6 }, "abc東", "abc+/東+/+.json")
+}
+
+test "joiners count toward the limit, and a name that's already cut stays so" {
+  narrow = Storage { ..portable, extension: ".db", max_name_bytes: 9 }
+  expect_path(narrow, "thumbs", "thumbs+/+.db")
+  expect_path(narrow, "-bcde", "+-bcde.db")
+  expect_path(narrow, "-bcdef", "+-bcdef+/+.db")
+  expect_path(narrow, "thumbs.db", "+thumbs.+/db.db")
+}
+
 test "an extension is a dot and one to eight small letters or digits" {
   for extension in ["json", ".", ".JSON", ".tar.gz", ".c++", ".markdown2", "", ".é", ".a/b"] {
     expect Codec.new(Storage { ..portable, extension }) fails :extension_malformed
