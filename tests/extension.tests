@@ -153,3 +153,11 @@ test "without an extension, a key's ending is its own" {
   expect_path(portable, "user42", "user42")
   expect_path(portable, "user42.json", "user42.json")
 }
+
+test "a million separators, or a million pieces, still take time in proportion" {
+  set_time_limit(120s)
+  expect_path(tree, "/".repeat(1_000_000), "+/".repeat(1_000_000) + "+.json")
+
+  narrow = Storage { extension: ".c", max_name_bytes: 3 }
+  expect_path(narrow, "aa".repeat(1_000_000), "aa+/".repeat(1_000_000) + "+.c")
+}

@@ -54,6 +54,11 @@ test "a prefix's folder holds just its keys, under their own paths" (sketch: Ske
   check_prefixes(storage, words.map(word => parted_text_of(storage, word)))
 }
 
+test "so it does with an extension" (sketch: Sketch, words: Words) {
+  storage = sketch.extended()
+  check_prefixes(storage, words.map(word => parted_text_of(storage, word)))
+}
+
 type Words = List<Word> where it.size <= 20
 
 test "so does that of each short prefix, among keys that look alike" {
@@ -88,7 +93,7 @@ test "without a separator, a folder is a piece or foreign" {
 }
 
 test "no folder in a key's path is foreign" (sketch: Sketch, words: Words) {
-  storage = each(sketch.storage(), sketch.separated())
+  storage = each(sketch.storage(), sketch.separated(), sketch.extended())
   codec = Codec.new(storage)
   for key in words.map(word => parted_text_of(storage, word)) {
     path = codec.encode(key)

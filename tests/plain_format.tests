@@ -5,8 +5,8 @@
 import keynames { Case, Codec, NonAscii, Storage }
 import unicode
 import ./samples {
-  Sketch, Word, all_texts, cramped, neighborly_text_of, neighborly_texts, parted_text_of, pieces,
-  separators, text_of,
+  Sketch, Word, all_texts, cramped, cramped_db, neighborly_text_of, neighborly_texts,
+  parted_text_of, pieces, separators, text_of,
 }
 
 data Format { storage: Storage, escape: Char, joiner: Char, capital: Char? }
@@ -140,7 +140,7 @@ fn Format.needs_joiner(self, name: Str) -> Bool {
 }
 
 fn Format.last_name(self, rest: Str, is_file: Bool) -> Text {
-  if @storage.separator is none { return rest }
+  if @storage.separator is none or is_file and @storage.extension is not none { return rest }
   if is_file and not rest.contains(".") { return "{rest}{@escape}" }
   if not is_file and rest.contains(".") { return "{rest}{@escape}" }
   rest
@@ -149,7 +149,10 @@ fn Format.last_name(self, rest: Str, is_file: Bool) -> Text {
 // Returns the longest name that fits, and what's left for the names below it.
 fn Format.longest_name(self, rest: Str, is_file: Bool, room: Int) -> (Text, Text) {
   whole = @last_name(rest, is_file)
-  if whole.size <= room { return (whole, "") }
+  if whole.size <= room { (whole, "") } else { @longest_piece(rest, room) }
+}
+
+fn Format.longest_piece(self, rest: Str, room: Int) -> (Text, Text) {
   var held = ""
   for c in rest.chars {
     if held.size + c.utf8_size() + 1 > room { break }
@@ -170,7 +173,30 @@ fn Format.path(self, key: [u8]) -> Text {
     }
   }
 
-  (names + @names(part, is_file: true)).join("/")
+  names.extend(@names(part, is_file: true))
+  if @storage.extension is some(extension) {
+    last = names.pop() else panic("a part has at least one name")
+    names.extend(@with_extension(last, in_case(@storage, extension)))
+  }
+
+  names.join("/")
+}
+
+// Returns the names that take the place of a path's last one.
+fn Format.with_extension(self, last: Str, extension: Str) -> List<Text> {
+  var file = "{last}{extension}"
+  if @needs_joiner(file) { file = "{@joiner}{file}" }
+  if file.size <= @storage.max_name_bytes { return [file] }
+
+  held = last.trim_prefix("{@joiner}")
+  var cut = @longest_piece(held, @storage.max_name_bytes)
+  if @needs_joiner(cut.0) {
+    cut = @longest_piece(held, @storage.max_name_bytes - 1)
+    cut.0 = "{@joiner}{cut.0}"
+  }
+
+  left = if @needs_joiner(cut.1) { "{@joiner}{cut.1}" } else { cut.1 }
+  [cut.0] + @with_extension(left, extension)
 }
 
 fn Format.names(self, part: [u8], is_file: Bool) -> List<Text> {
@@ -266,4 +292,15 @@ test "so do all short keys, with each kind of separator" {
 test "so do all short parts around a dot or a reserved name" {
   storage = Storage { ..cramped, separator: '/', max_name_bytes: each(3..9) }
   check_paths(storage, short_keys(["nul", "a", "AA", ".", "-", "é", "/"], 4))
+}
+
+test "so does any key that gets an extension" (sketch: Sketch, words: List<Word>) {
+  storage = sketch.extended()
+  check_paths(storage, words.map(word => parted_text_of(storage, word).into_bytes()))
+  check_paths(storage, words.map(word => text_of(word.first_items(2)).into_bytes()))
+}
+
+test "so do all short names that an extension makes reserved or too long" {
+  storage = Storage { ..cramped_db, separator: each(some('/'), none), max_name_bytes: each(4..10) }
+  check_paths(storage, short_keys(["nul", "a", "AA", ".", "-", "é", "🗼", "/"], 4))
 }

@@ -2,8 +2,8 @@
 import keynames { Case, Codec, Entry, NonAscii, Storage }
 import ./judge { Drive }
 import ./samples {
-  Sketch, Word, all_texts, cramped, joining_characters, neighborly_text_of, neighborly_texts,
-  parted_text_of, pieces, text_of,
+  Sketch, Word, all_texts, cramped, cramped_db, joining_characters, neighborly_text_of,
+  neighborly_texts, parted_text_of, pieces, text_of,
 }
 
 // Stores all the keys side by side, and reads each one back.
@@ -102,6 +102,63 @@ test "so can all short trees at once, whichever marks a storage ends up with" {
   check_keys(storage, all_texts(parts, 4).map(text => copy text.bytes))
 }
 
+test "so can any keys that get an extension" (sketch: Sketch, words: List<Word>) {
+  storage = sketch.extended()
+  check_keys(storage, words.map(word => parted_text_of(storage, word).into_bytes()))
+  check_keys(storage, words.map(word => text_of(word.first_items(2)).into_bytes()))
+}
+
+test "so can all short trees at once, whichever marks are in their extension" {
+  // The marks are the usual ones, or z stands in for one of them.
+  (forbidden, extension) =
+    each(("", ".z"), ("%=_-!@,#$&;", ".za"), ("+=_-!@,#$&;", ".za"), ("^=_-!@,#$&;", ".z"))
+
+  storage = Storage { ..cramped, forbidden, extension, separator: '/', max_name_bytes: each(4, 6) }
+  parts: List<Text> = ["a", "Z", ".", extension, "+", "nul", "\u{305}", "/"]
+  check_keys(storage, all_texts(parts, 4).map(text => copy text.bytes))
+}
+
+// The ticket's rule, which only gives way to rule 2.
+fn check_extension_is_added(storage: Storage, keys: [Text]) {
+  codec = Codec.new(storage)
+  bare = Codec.new(Storage { ..storage, extension: none })
+  unsplit = Codec.new(Storage { ..storage, extension: none, separator: none })
+  extension = storage.extension else panic("the storage needs an extension")
+  ending = if storage.case is :uppercased { extension.upper_ascii() } else { extension }
+  for key in keys {
+    start = (key.bytes.find_last_where(byte => storage.separator == Char(byte)) else -1) + 1
+    folder = bare.folder_of(key[..start])
+    expect codec.folder_of(key[..start]) == folder
+
+    usual = (folder.map(path => path + "/") else "") + unsplit.encode(key[start..]) + ending
+    path = codec.encode(key)
+    expect path.ends_with(ending)
+    expect (path == usual) == judge.is_legal(storage, usual)
+    for at, byte in path.bytes {
+      if byte != '/' { continue }
+      kind = codec.folder_kind(path[..at])
+      expect kind != :foreign and kind == bare.folder_kind(path[..at])
+    }
+  }
+}
+
+test "an extension changes nothing else in a path, unless that would be illegal" {
+  storage = Storage {
+    ..cramped_db,
+    case: each(Case.all),
+    separator: each(some('/'), none),
+    max_name_bytes: each(4..10),
+  }
+
+  check_extension_is_added(storage, all_texts(["nul", "a", "AA", ".", "-", "é", "/"], 3))
+}
+
+test "nor does it on any storage" (sketch: Sketch, word: Word) {
+  storage = sketch.extended()
+  keys = List.filled_by(6, size => parted_text_of(storage, word.first_items(size)))
+  check_extension_is_added(storage, keys)
+}
+
 // What a listing holds: a key's file, or something that no key could be stored in.
 type File = text(Word) | bytes(List<u8>) | stray(Word)
 
@@ -148,6 +205,16 @@ test "with a separator, a short path is accepted just if it's some key's" {
   paths = Set.of(all_texts(["x", ".", "/"], 6).map(key => codec.encode(key)))
   for path in all_texts(["x", ".", "%", "+", "/"], 6) {
     expect (codec.decode(path) is not none) == paths.has(path)
+  }
+}
+
+test "so is one with an extension" {
+  codec =
+    Codec.new(Storage { separator: each(some('/'), none), max_name_bytes: 4, extension: ".x" })
+  paths = Set.of(all_texts(["x", ".", "/"], 6).map(key => codec.encode(key)))
+  for path in all_texts(["x", ".", "%", "+", "/"], 6) {
+    expect (codec.decode(path) is not none) == paths.has(path)
+    expect (codec.decode(path + ".x") is not none) == paths.has(path + ".x")
   }
 }
 

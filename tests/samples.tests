@@ -95,6 +95,7 @@ pub data Sketch {
   non_ascii: NonAscii,
   limit: u8,
   separator: u8,
+  extension: u8,
 }
 
 // The hex digits are left allowed, since a storage without them is refused.
@@ -122,6 +123,26 @@ pub fn Sketch.separated(self) -> Storage {
   Storage { ..@storage(), separator: separators[Int(@separator) % separators.size] }
 }
 
+const extensions: List<Text> = [".a", ".1", ".z", ".nul", ".markdown"]
+
+// A storage with an extension, which it allows and has room for, and a separator half of the time.
+// Each reserved name is reserved with the extension too.
+pub fn Sketch.extended(self) -> Storage {
+  storage = if @extension % 2 == 0 { @storage() } else { @separated() }
+  extension = extensions[Int(@extension) % extensions.size]
+  needed = extension + extension.upper_ascii()
+  Storage {
+    ..storage,
+    forbidden: Text.from_chars(storage.forbidden.chars.filter(c => not needed.chars.has(c))),
+    forbidden_last: Text.from_chars(
+      storage.forbidden_last.chars.filter(c => c == '.' or not needed.chars.has(c))
+    ),
+    reserved_names: storage.reserved_names + storage.reserved_names.map(name => name + extension),
+    max_name_bytes: storage.max_name_bytes + extension.size - 2,
+    extension,
+  }
+}
+
 // Like `text_of`, with the storage's separator in place of about one piece in four.
 pub fn parted_text_of(storage: Storage, word: Word) -> Text {
   separator = storage.separator else return text_of(word)
@@ -144,4 +165,11 @@ pub const cramped = Storage {
   forbidden_last: ". ",
   reserved_names: ["a"],
   reserved_stems: ["nul"],
+}
+
+// Some names are only reserved with its extension, and some only without.
+pub const cramped_db = Storage {
+  ..cramped,
+  reserved_names: ["a", "aa.db", "-a.db", "é.db", "aaa+"],
+  extension: ".db",
 }

@@ -51,11 +51,11 @@ fn windows_accepts(capitals: Str) -> Bool {
 }
 
 // Stores the keys side by side, on each system that each description is meant for.
-fn check_keys(keys: [Text], separator: Char? = none) {
-  check_on(Storage { ..keynames.linux, separator }, [:linux], keys)
-  check_on(Storage { ..keynames.macos, separator }, [:macos], keys)
-  check_on(Storage { ..keynames.windows, separator }, [:windows], keys)
-  check_on(Storage { ..keynames.portable, separator }, System.all, keys)
+fn check_keys(keys: [Text], separator: Char? = none, extension: Text? = none) {
+  check_on(Storage { ..keynames.linux, separator, extension }, [:linux], keys)
+  check_on(Storage { ..keynames.macos, separator, extension }, [:macos], keys)
+  check_on(Storage { ..keynames.windows, separator, extension }, [:windows], keys)
+  check_on(Storage { ..keynames.portable, separator, extension }, System.all, keys)
 }
 
 fn check_on(description: Storage, systems: [System], keys: [Text]) {
@@ -105,6 +105,15 @@ test "nor does a part of a key that has a separator" {
   for ending in all_texts([".", " ", "txt"], 2) {
     names = (special_names() + ["", ".", "x".repeat(254)]).map(name => name + ending)
     check_keys(names + names.map(name => "{name}/{name}"), separator: '/')
+  }
+}
+
+test "nor does a file that gets an extension, however long its key is" {
+  separator = each(some('/'), none)
+  extension = each(".db", ".ini", ".bin")
+  stems = special_names().map(name => Text(name.cut_last('.').0))
+  for before in [0, 248, 249, 250, 251, 252, 253, 254, 255] {
+    check_keys((stems + [""]).map(stem => "x".repeat(before) + stem), separator, extension)
   }
 }
 
