@@ -32,6 +32,10 @@ pub type Alphabet {
   claim if @capital_mark is some(mark) {
     is_sound_mark(@storage, mark) and mark != @escape_mark and mark != @joiner
   }
+  claim @extension.is_empty() or is_sound_extension(@storage, @extension)
+  claim if @extension.bytes.last() is some(last) {
+    last != @joiner and (last != @escape_mark or @separator is none)
+  }
 
 // A piece of a key, with the character that's written for it. Letters are `plain` too, unless the
 // storage ignores case.
@@ -43,6 +47,8 @@ pub fn Alphabet.new(described: Storage) -> Alphabet fails Unusable {
   claim if succeeds {
     result.separator.map(byte => Char(byte)) == described.separator
   }
+
+  claim if succeeds { result.extension == described.written_extension() }
 
   storage = described.with_names_as_written()
   if storage.max_name_bytes < min_name_limit { fail :name_limit_too_small }
@@ -79,6 +85,9 @@ fn separator_of(storage: Storage) -> Ascii? fails Unusable {
 }
 
 fn extension_of(storage: Storage) -> Text fails Unusable {
+  claim if succeeds { result == storage.written_extension() }
+  claim if succeeds { result.is_empty() or is_sound_extension(storage, result) }
+
   extension = storage.extension else return ""
   if not is_well_formed(extension) { fail :extension_malformed }
   if extension.size >= storage.max_name_bytes { fail :extension_too_long }
@@ -229,6 +238,16 @@ spec fn is_sound_mark(storage: Storage, mark: Ascii) -> Bool {
     and is_in_written_case(storage.case, Char(mark))
     and digit_of(mark) >= 16
     and mark is not '.' | ' '
+}
+
+spec fn is_sound_extension(storage: Storage, extension: [u8]) -> Bool {
+  2 <= extension.size < storage.max_name_bytes
+    and extension[0] == '.'
+    and every at, byte in extension {
+      byte < 128
+        and allows(storage, Char(byte), at == extension.size - 1)
+        and is_in_written_case(storage.case, Char(byte))
+    }
 }
 
 // Where case is ignored, a letter is only ever written in one of its cases.

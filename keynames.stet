@@ -65,6 +65,7 @@ pub type Codec { internal alphabet: Alphabet }
 pub fn Codec.new(storage: Storage) -> Codec fails Unusable {
   claim if succeeds { result.alphabet.storage == storage.with_names_as_written() }
   claim if succeeds { result.alphabet.storage.case == storage.case }
+  claim if succeeds { result.alphabet.extension == storage.written_extension() }
   claim terminates
   claim never panics
 
@@ -74,7 +75,9 @@ pub fn Codec.new(storage: Storage) -> Codec fails Unusable {
 // Returns the path of a key's file, which is relative and has "/" between its names. The key may be
 // any text or bytes.
 pub fn Codec.encode(self, key: [u8]) -> Text {
-  claim parts.path_of(@alphabet, key, :file) == result and parts.key_of(@alphabet, result) == key
+  claim parts.path_of(@alphabet, key, :file) is some(bare)
+    and result == bare + @alphabet.extension.bytes
+    and parts.key_of(@alphabet, bare) == key
   claim layout.is_path(@alphabet, result.parts('/'), :file)
   claim terminates
   claim never panics

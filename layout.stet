@@ -24,7 +24,8 @@ pub fn lay_out(alphabet: Alphabet, spelling: Str, role: Role) -> Text {
   proved require not has_end_mark(alphabet, spelling)
 
   claim is_with_or_without_mark(alphabet, stripped(alphabet, result), spelling)
-  claim is_path(alphabet, result.parts('/'), role) and is_one_part(alphabet, result)
+  claim is_path(alphabet, (result + ending(alphabet, role)).parts('/'), role)
+  claim is_one_part(alphabet, result)
 
   var path = "", rest = spelling
   loop {
@@ -98,21 +99,32 @@ fn next_name(alphabet: Alphabet, rest: Str, role: Role) -> (Text, Size) {
   proved require is_spelling(alphabet, rest) and ends_well(alphabet, rest)
   proved require not has_end_mark(alphabet, rest)
 
-  claim holds_start(alphabet, result.0, rest, result.1, role) and is_legal_name(alphabet, result.0)
+  claim holds_start(alphabet, result.0, rest, result.1, role)
+  claim is_legal_when_ended(alphabet, result.0, role)
 
   (name, used) = legal_name(alphabet, rest, role, may_be_last: true)
-  if used < rest.size or not gets_extension(alphabet, role) { return (name, used) }
+  if not gets_extension(alphabet, role) or ends_with_piece(alphabet, name) { return (name, used) }
 
   // The name only changes if the extension would make it reserved or too long. Then a piece may
   // hold all of `rest`, and leave the file just a joiner.
+  proof extension_behind(alphabet, name)
   is_refused = alphabet.storage.refuses_start(name + alphabet.extension)
+  proof if is_refused { joiner_in_front(alphabet, name, rest, used, role) }
   file = if is_refused { "{Char(alphabet.joiner)}{name}" } else { name }
+  proof extension_behind(alphabet, file)
   if file.size + alphabet.extension.size <= alphabet.storage.max_name_bytes { return (file, used) }
   legal_name(alphabet, rest, role, may_be_last: false)
 }
 
 // Like `next_name`, but takes no account of the extension.
 fn legal_name(alphabet: Alphabet, rest: Str, role: Role, may_be_last: Bool) -> (Text, Size) {
+  proved require is_spelling(alphabet, rest) and ends_well(alphabet, rest)
+  proved require not has_end_mark(alphabet, rest) and (may_be_last or not rest.is_empty())
+
+  claim holds_start(alphabet, result.0, rest, result.1, role) and is_legal_name(alphabet, result.0)
+  claim may_be_last or is_piece(alphabet, result.0)
+  claim if rest.is_empty() and gets_extension(alphabet, role) { result.0 == [alphabet.joiner] }
+
   limit = alphabet.storage.max_name_bytes
   (name, used) = cut_name(alphabet, rest, role, may_be_last, limit)
   if not alphabet.storage.refuses_start(name) { return (name, used) }
@@ -131,11 +143,13 @@ fn cut_name(
   room: Int,
 ) -> (Text, Size) {
   proved require is_spelling(alphabet, rest) and ends_well(alphabet, rest)
-  proved require not has_end_mark(alphabet, rest)
+  proved require not has_end_mark(alphabet, rest) and (may_be_last or not rest.is_empty())
   proved require room >= alphabet.storage.max_name_bytes - 1
 
   claim holds_start(alphabet, result.0, rest, result.1, role)
   claim result.0.size <= room and has_legal_characters(alphabet, result.0)
+  claim may_be_last or is_piece(alphabet, result.0)
+  claim if rest.is_empty() and gets_extension(alphabet, role) { result.0.is_empty() }
 
   proof nothing_to_strip(alphabet, rest)
 
@@ -149,7 +163,7 @@ fn cut_name(
   proof first_char_fits(alphabet, rest)
   var end = min(room - 1, rest.size)
   while not rest.is_boundary(end) {
-    invariant utf8_width(rest[0]) <= end < room
+    invariant utf8_width(rest[0]) <= end < room and end <= rest.size
 
     end -= 1
   }
@@ -177,6 +191,11 @@ pub spec fn stripped(alphabet: Alphabet, path: [u8]) -> List<u8> {
 
 pub spec fn is_with_or_without_mark(alphabet: Alphabet, text: [u8], spelling: [u8]) -> Bool {
   text == spelling or text == spelling + [alphabet.escape_mark]
+}
+
+// What's added to a part's last name.
+pub spec fn ending(alphabet: Alphabet, role: Role) -> List<u8> {
+  if role is :file { alphabet.extension.bytes } else { [] }
 }
 
 // Whether these are legal names, of some folders and then one that has this role.

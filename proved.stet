@@ -21,11 +21,12 @@ pub fn a_roomy_storage_is_accepted(storage: Storage) {
   _ = Codec.new(storage)
 }
 
-// Whether a storage has room for three bytes, forbids no hex digit or usual mark, and has no
-// separator beyond ASCII.
+// Whether a storage has room for three bytes, forbids no hex digit or usual mark, has no separator
+// beyond ASCII, and suits any extension.
 spec fn is_roomy(storage: Storage) -> Bool {
   storage.max_name_bytes >= 3
     and (storage.separator is none or storage.separator is some(c) and Int(c) < 128)
+    and suits_extension(storage)
     and (every code in utf8_chars(storage.forbidden) {
       not is_hex_digit(code) and not is_usual_mark(code)
     })
@@ -33,6 +34,21 @@ spec fn is_roomy(storage: Storage) -> Bool {
       not is_hex_digit(code) and not is_usual_mark(code)
     })
     and every code in utf8_chars(storage.forbidden_first) { not is_usual_mark(code) }
+}
+
+spec fn suits_extension(storage: Storage) -> Bool {
+  extension = storage.extension else return true
+  written = storage.written_extension()
+  is_extension(extension)
+    and extension.size < storage.max_name_bytes
+    and (every byte in written { not utf8_chars(storage.forbidden).has(Int(byte)) })
+    and not utf8_chars(storage.forbidden_last).has(Int(written[written.size - 1]))
+}
+
+spec fn is_extension(text: [u8]) -> Bool {
+  2 <= text.size <= 9
+    and text[0] == '.'
+    and every at in 1..text.size { 'a' <= text[at] <= 'z' or '0' <= text[at] <= '9' }
 }
 
 spec fn reserves_nothing(storage: Storage) -> Bool {
@@ -206,7 +222,8 @@ pub fn a_folder_holds_just_its_keys(
   spec above = prefix[..prefix.size - 1]
   spec separator = codec.alphabet.separator else 0
   proof parts.path_is_sound(codec.alphabet, above, :folder, folder)
-  proof parts.inside_folder(codec.alphabet, separator, above, folder, key, file)
+  spec bare = file.bytes[..file.size - codec.alphabet.extension.size]
+  proof parts.inside_folder(codec.alphabet, separator, above, folder, key, bare)
   proof inside_when_folded(codec.alphabet, folding, folder, file)
   spec inside = folded(storage.case, folding, folder) + [Int('/')]
   proof_only(inside.is_prefix_of(folded(storage.case, folding, file)) == key.starts_with(prefix))
@@ -253,7 +270,8 @@ pub fn no_folder_of_a_key_is_foreign(codec: Codec, key: [u8], end: Int) -> Bool 
 
   path = codec.encode(key)
   if path.get(end) != '/' { return true }
-  proof parts.folders_are_known(codec.alphabet, key, path, end)
+  spec bare = path.bytes[..path.size - codec.alphabet.extension.size]
+  proof parts.folders_are_known(codec.alphabet, key, bare, end)
   codec.folder_kind(path.bytes[..end]) is not :foreign
 }
 

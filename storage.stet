@@ -169,6 +169,11 @@ Unusable is Shown {
 
 // The claims above are written in terms of these definitions.
 
+internal spec fn Storage.written_extension(self) -> List<u8> {
+  extension = @extension else return []
+  if @case is :uppercased { extension.bytes.upper_ascii() } else { extension.bytes }
+}
+
 internal spec fn Storage.has_refused_start(self, name: [u8]) -> Bool {
   first = utf8_chars(name).first() else return true
   utf8_chars(@forbidden_first).has(first)

@@ -55,8 +55,10 @@ pub proof fn inside_folder(
   require alphabet.separator == separator
   require path_of(alphabet, above, :folder) == folder, path_of(alphabet, key, :file) == file
 
-  claim file.starts_with(folder + "/") == key.starts_with(above + [separator])
+  spec ended = file + alphabet.extension.bytes
+  claim ended.starts_with(folder + "/") == key.starts_with(above + [separator])
 
+  prove ended.starts_with(folder + "/") == file.starts_with(folder + "/")
   if key.starts_with(above + [separator]) {
     written_apart(alphabet, separator, above, key[above.size + 1..], :file)
   }

@@ -4,13 +4,23 @@ part of layout
 // Whether a name holds the first `used` bytes of `rest`, and is a piece unless that's all of them.
 spec fn holds_start(alphabet: Alphabet, name: [u8], rest: [u8], used: Int, role: Role) -> Bool {
   rest.is_boundary(used)
-    and if used < rest.size {
-      used >= 1 and stripped(alphabet, name) == rest[..used] and is_piece(alphabet, name)
+    and not name.has('/')
+    and if is_piece(alphabet, name) {
+      used >= 1 and stripped(alphabet, name) == rest[..used]
     } else {
-      is_with_or_without_mark(alphabet, stripped(alphabet, name), rest)
-        and not is_piece(alphabet, name)
-        and is_folder_name(alphabet, name) == ends_in_folder(alphabet, role)
+      used == rest.size
+        and is_with_or_without_mark(alphabet, stripped(alphabet, name), rest)
+        and (gets_extension(alphabet, role)
+          or is_folder_name(alphabet, name) == ends_in_folder(alphabet, role))
     }
+}
+
+// Whether a name is a legal piece, or will be a legal last name once it has its ending.
+spec fn is_legal_when_ended(alphabet: Alphabet, name: [u8], role: Role) -> Bool {
+  if is_piece(alphabet, name) { return is_legal_name(alphabet, name) }
+  ended = name + ending(alphabet, role)
+  is_legal_name(alphabet, ended)
+    and is_folder_name(alphabet, ended) == ends_in_folder(alphabet, role)
 }
 
 // Whether a path is empty, or is some pieces that each have a slash after them.
@@ -69,6 +79,39 @@ proof fn mark_behind(alphabet: Alphabet, part: [u8]) {
   nothing_to_strip(alphabet, part)
 }
 
+proof fn ascii_characters(text: [u8]) {
+  require every byte in text { byte < 128 }
+
+  claim utf8_chars(text).size == text.size
+  claim every at in 0..text.size { utf8_chars(text)[at] == Int(text[at]) }
+
+  decreases text.size
+
+  if text.size > 0 { ascii_characters(text[1..]) }
+}
+
+proof fn extension_is_legal(alphabet: Alphabet) {
+  require not alphabet.extension.is_empty()
+
+  claim has_legal_characters(alphabet, alphabet.extension)
+
+  spec bytes = alphabet.extension.bytes
+  ascii_characters(bytes)
+  prove every at in 0..bytes.size { char_of(Int(bytes[at])) == Char(bytes[at]) }
+}
+
+proof fn extension_behind(alphabet: Alphabet, name: [u8]) {
+  require has_legal_characters(alphabet, name), not alphabet.extension.is_empty()
+
+  spec ended = name + alphabet.extension.bytes
+  claim has_legal_characters(alphabet, ended) and not is_folder_name(alphabet, ended)
+  claim if name.first() == alphabet.joiner { not alphabet.storage.has_refused_start(ended) }
+
+  extension_is_legal(alphabet)
+  utf8_chars_join(name, alphabet.extension)
+  if name.first() == alphabet.joiner { joiner_starts_well(alphabet, ended) }
+}
+
 proof fn joiner_in_front(alphabet: Alphabet, name: [u8], rest: [u8], used: Int, role: Role) {
   require has_legal_characters(alphabet, name), holds_start(alphabet, name, rest, used, role)
   require name != [alphabet.joiner]
@@ -87,16 +130,20 @@ proof fn joiner_starts_well(alphabet: Alphabet, name: [u8]) {
 }
 
 proof fn name_added(alphabet: Alphabet, path: [u8], name: [u8], role: Role) {
-  require is_open_folder(alphabet, path.parts('/')), is_legal_name(alphabet, name)
+  require is_open_folder(alphabet, path.parts('/')), is_legal_when_ended(alphabet, name, role)
 
   claim stripped(alphabet, path + name) == stripped(alphabet, path) + stripped(alphabet, name)
   claim stripped(alphabet, path + name + "/") == stripped(alphabet, path + name)
   claim if is_piece(alphabet, name) { is_open_folder(alphabet, (path + name + "/").parts('/')) }
-  claim if is_folder_name(alphabet, name) == ends_in_folder(alphabet, role) {
-    is_path(alphabet, (path + name).parts('/'), role)
+  claim if not is_piece(alphabet, name) {
+    is_path(alphabet, (path + name + ending(alphabet, role)).parts('/'), role)
   }
 
-  last_part_filled(path, name)
+  if is_piece(alphabet, name) {
+    last_part_filled(path, name)
+  } else {
+    last_part_filled(path, name + ending(alphabet, role))
+  }
 }
 
 proof fn part_continued(alphabet: Alphabet, path: [u8], name: [u8]) {

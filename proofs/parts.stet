@@ -17,7 +17,7 @@ spec fn part_of(alphabet: Alphabet, path: [u8]) -> List<u8>? {
 
 spec fn is_part_path(alphabet: Alphabet, path: [u8], part: [u8], role: Role) -> Bool {
   part_of(alphabet, path) == part
-    and layout.is_path(alphabet, path.parts('/'), role)
+    and layout.is_path(alphabet, (path + layout.ending(alphabet, role)).parts('/'), role)
     and layout.is_one_part(alphabet, path)
 }
 
@@ -35,7 +35,7 @@ pub proof fn path_is_sound(alphabet: Alphabet, key: [u8], role: Role, path: [u8]
   require path_of(alphabet, key, role) == path
 
   claim key_of(alphabet, path) == key
-  claim layout.is_path(alphabet, path.parts('/'), role)
+  claim layout.is_path(alphabet, (path + layout.ending(alphabet, role)).parts('/'), role)
   claim not layout.is_after_piece(alphabet, path, path.size)
 
   decreases key.size
@@ -46,10 +46,24 @@ pub proof fn path_is_sound(alphabet: Alphabet, key: [u8], role: Role, path: [u8]
         and path_of(alphabet, key[end + 1..], role) is some(below) {
       path_is_sound(alphabet, key[end + 1..], role, below)
 
+      folder_in_front(alphabet, first, below, role)
+
       // The reader cuts the path just where the writer joined it.
       first_part_read(alphabet, separator, first, below)
     }
   }
+}
+
+proof fn folder_in_front(alphabet: Alphabet, folder: [u8], below: [u8], role: Role) {
+  spec ending = layout.ending(alphabet, role)
+
+  require alphabet.separator is not none, layout.is_path(alphabet, folder.parts('/'), :folder)
+  require layout.is_path(alphabet, (below + ending).parts('/'), role)
+
+  claim layout.is_path(alphabet, (folder + "/" + below + ending).parts('/'), role)
+
+  prove folder + "/" + below + ending == folder + ['/'] + (below + ending)
+  parts_join(folder, '/', below + ending)
 }
 
 proof fn first_part_read(alphabet: Alphabet, separator: Ascii, first: [u8], below: [u8]) {
