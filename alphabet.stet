@@ -1,6 +1,6 @@
 // Decides which characters are written to a storage system, and which of them serve as marks.
 import ./characters
-import ./storage { Case, Storage, Unusable, has_char, min_name_limit }
+import ./storage { Case, Storage, Unusable, has_char, is_extension, min_name_limit }
 
 // These stand in, in this order, for a usual mark that the storage forbids. None may be a hex
 // digit, a dot or a space.
@@ -49,6 +49,7 @@ pub fn Alphabet.new(described: Storage) -> Alphabet fails Unusable {
   }
 
   claim if succeeds { result.extension == described.written_extension() }
+  claim if described.extension is some(extension) and not is_extension(extension) { fails }
 
   storage = described.with_names_as_written()
   if storage.max_name_bytes < min_name_limit { fail :name_limit_too_small }
@@ -87,6 +88,7 @@ fn separator_of(storage: Storage) -> Ascii? fails Unusable {
 fn extension_of(storage: Storage) -> Text fails Unusable {
   claim if succeeds { result == storage.written_extension() }
   claim if succeeds { result.is_empty() or is_sound_extension(storage, result) }
+  claim if storage.extension is some(extension) and not is_extension(extension) { fails }
 
   extension = storage.extension else return ""
   if not is_well_formed(extension) { fail :extension_malformed }
@@ -102,6 +104,8 @@ fn extension_of(storage: Storage) -> Text fails Unusable {
 }
 
 fn is_well_formed(extension: [u8]) -> Bool {
+  claim result == is_extension(extension)
+
   after_dot = extension.strip_prefix(".") else return false
   1 <= after_dot.size <= 8 and after_dot.all(byte => byte is 'a'..='z' | '0'..='9')
 }

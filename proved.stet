@@ -7,7 +7,7 @@ import ./keynames { Case, Codec, Storage }
 import ./layout
 import ./parts
 import ./proofs/text { char_of }
-import ./storage { is_stem_of }
+import ./storage { is_extension, is_stem_of }
 
 part proofs/folding, proofs/rules
 
@@ -45,12 +45,6 @@ spec fn suits_extension(storage: Storage) -> Bool {
     and not utf8_chars(storage.forbidden_last).has(Int(written[written.size - 1]))
 }
 
-spec fn is_extension(text: [u8]) -> Bool {
-  2 <= text.size <= 9
-    and text[0] == '.'
-    and every at in 1..text.size { 'a' <= text[at] <= 'z' or '0' <= text[at] <= '9' }
-}
-
 spec fn reserves_nothing(storage: Storage) -> Bool {
   storage.reserved_names.is_empty() and storage.reserved_stems.is_empty()
 }
@@ -65,6 +59,35 @@ spec fn is_hex_digit(code: Int) -> Bool {
 }
 
 spec fn is_usual_mark(code: Int) -> Bool { code == '%' or code == '+' or code == '^' }
+
+pub fn an_extension_of_another_form_is_refused(storage: Storage) {
+  claim if storage.extension is some(extension) and not is_extension(extension) { fails }
+
+  _ = Codec.new(storage)
+}
+
+pub fn every_file_has_the_extension(storage: Storage, key: [u8]) -> ProofOnly<Bool> {
+  claim if succeeds { result }
+
+  path = Codec.new(storage).encode(key)
+  proof_only(has_extension(storage, path))
+}
+
+pub fn a_file_without_the_extension_is_a_stray(storage: Storage, path: [u8]) -> ProofOnly<Bool> {
+  claim if succeeds { result }
+
+  key = Codec.new(storage).decode(path)
+  proof_only(has_extension(storage, path) or key is none)
+}
+
+spec fn has_extension(storage: Storage, path: [u8]) -> Bool {
+  extension = storage.extension else return true
+  if storage.case is :uppercased {
+    path.ends_with(extension.bytes.upper_ascii())
+  } else {
+    path.ends_with(extension)
+  }
+}
 
 pub fn every_key_comes_back(codec: Codec, key: [u8]) -> Bool {
   claim result

@@ -169,6 +169,12 @@ Unusable is Shown {
 
 // The claims above are written in terms of these definitions.
 
+internal spec fn is_extension(text: [u8]) -> Bool {
+  2 <= text.size <= 9
+    and text[0] == '.'
+    and every at in 1..text.size { 'a' <= text[at] <= 'z' or '0' <= text[at] <= '9' }
+}
+
 internal spec fn Storage.written_extension(self) -> List<u8> {
   extension = @extension else return []
   if @case is :uppercased { extension.bytes.upper_ascii() } else { extension.bytes }
