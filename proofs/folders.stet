@@ -37,7 +37,6 @@ proof fn read_apart(alphabet: Alphabet, separator: Ascii, above: [u8], below: [u
     first = above[..end]
     rest = above[end + 1..]
 
-    prove path == first + "/" + (rest + "/" + below)
     first_part_read(alphabet, separator, first, rest + "/" + below)
     read_apart(alphabet, separator, rest, below)
   }
@@ -58,7 +57,6 @@ pub proof fn inside_folder(
   spec ended = file + alphabet.extension.bytes
   claim ended.starts_with(folder + "/") == key.starts_with(above + [separator])
 
-  prove ended.starts_with(folder + "/") == file.starts_with(folder + "/")
   if key.starts_with(above + [separator]) {
     written_apart(alphabet, separator, above, key[above.size + 1..], :file)
   }

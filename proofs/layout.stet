@@ -95,9 +95,7 @@ proof fn extension_is_legal(alphabet: Alphabet) {
 
   claim has_legal_characters(alphabet, alphabet.extension)
 
-  spec bytes = alphabet.extension.bytes
-  ascii_characters(bytes)
-  prove every at in 0..bytes.size { char_of(Int(bytes[at])) == Char(bytes[at]) }
+  ascii_characters(alphabet.extension)
 }
 
 proof fn extension_behind(alphabet: Alphabet, name: [u8]) {
@@ -108,7 +106,6 @@ proof fn extension_behind(alphabet: Alphabet, name: [u8]) {
   claim if name.first() == alphabet.joiner { not alphabet.storage.has_refused_start(ended) }
 
   extension_is_legal(alphabet)
-  utf8_chars_join(name, alphabet.extension)
   if name.first() == alphabet.joiner { joiner_starts_well(alphabet, ended) }
 }
 
@@ -139,11 +136,7 @@ proof fn name_added(alphabet: Alphabet, path: [u8], name: [u8], role: Role) {
     is_path(alphabet, (path + name + ending(alphabet, role)).parts('/'), role)
   }
 
-  if is_piece(alphabet, name) {
-    last_part_filled(path, name)
-  } else {
-    last_part_filled(path, name + ending(alphabet, role))
-  }
+  if is_piece(alphabet, name) { last_part_filled(path, name) }
 }
 
 proof fn part_continued(alphabet: Alphabet, path: [u8], name: [u8]) {

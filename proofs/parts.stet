@@ -61,9 +61,6 @@ proof fn folder_in_front(alphabet: Alphabet, folder: [u8], below: [u8], role: Ro
   require layout.is_path(alphabet, (below + ending).parts('/'), role)
 
   claim layout.is_path(alphabet, (folder + "/" + below + ending).parts('/'), role)
-
-  prove folder + "/" + below + ending == folder + ['/'] + (below + ending)
-  parts_join(folder, '/', below + ending)
 }
 
 proof fn first_part_read(alphabet: Alphabet, separator: Ascii, first: [u8], below: [u8]) {
