@@ -20,7 +20,7 @@ fn main() {
 
 | Call | What it does |
 |-|-|
-| `Codec.new(storage)` | Makes a codec for a storage system. It fails if the storage allows too little to spell every key, or the separator isn't ASCII. |
+| `Codec.new(storage)` | Makes a codec for a storage system. It fails if the storage allows too little to spell every key, the separator isn't ASCII, or the extension can't be used. |
 | `encode(key)` | Returns the relative path for a key, which is any text or bytes. A slash in it is escaped, unless that's the separator, and either way `a` and `a/b` can both be files. If a key is long or has a separator in it, its path has folders, which you have to create. |
 | `decode(path)` | Returns the key's bytes, or none if `encode` couldn't have produced the path. |
 | `decode_text(path)` | The same, for a program whose keys are all text. |
@@ -78,6 +78,26 @@ Renaming or deleting a folder takes any strays in it along. A foreign folder wit
 
 **Adding a separator makes a new description,** and so does changing it. Under the new one, old files may be strays or read as other keys. With `/`, the old `a%2fb.txt` is a stray, and so is any file without a dot. To move a store over, decode each path with the old description and encode its key with the new one, into another folder.
 
+## Files with an extension
+With an extension, every key's file ends with it, and any other file is a stray:
+
+```stet
+codec = Codec.new(keynames.Storage { ..keynames.portable, extension: ".json" })
+path = codec.encode("user42")  // user42.json
+listing = codec.decode_listing([path, "notes.txt"])  // The key user42, and the stray notes.txt.
+```
+
+An extension is a dot and then one to eight small ASCII letters or digits. Where names are listed in capitals, it's written in capitals. `Codec.new` refuses these:
+
+| Failure | When |
+|-|-|
+| `:extension_malformed` | It has any other form, as `json`, `.JSON` and `.tar.gz` do. |
+| `:extension_too_long` | It isn't shorter than `max_name_bytes`. |
+| `:extension_forbidden(c)` | The storage forbids one of its characters, or its last one at the end of a name. |
+| `:extension_ends_with_mark(c)` | Its last letter stands in for `+`, or with a separator for `%`, so a file could have a folder's name. That takes a storage that rules out nearly all punctuation as marks. Add the letter to `forbidden_first`, and the next spare mark is used. |
+
+**Adding an extension makes a new description,** and so does changing it. Under the new one, old files are strays or read as other keys. With `.json`, the old `user42` is a stray, and the old `report.json` is the key `report`. If you've been adding `.json` to your keys yourself, move the store over as above, taking it off each key, since some paths differ: the key `DRAFT.json` was `^^draft^.json`, and `DRAFT` is now `^^draft.json`.
+
 ## Describing a storage
 Use `linux`, `macos`, `windows` or `portable`, which suits all three, or write your own:
 
@@ -95,6 +115,7 @@ storage = keynames.Storage { forbidden: "#?", reserved_names: ["index"], max_nam
 | `non_ascii` | `:normalization_ignored` | `:exact`, `:normalization_ignored` (APFS), `:decomposed` (HFS+) or `:forbidden` |
 | `max_name_bytes` | 255 | The limit on each name. The whole path has none, and grows with the key. |
 | `separator` | none | One ASCII character, such as `'/'` or `':'`, that splits keys into folders. No ready-made description has one. |
+| `extension` | none | What every file's name ends with, such as `".json"`. No ready-made description has one. |
 
 A storage that also limits whole paths will refuse those of long keys. On Linux, a plain `open` refuses the path of a 4,200-byte key, and where Windows keeps its limit of 260 characters, nearly any key that needs a folder is too long.
 
@@ -106,7 +127,7 @@ Where case is ignored, a reserved name is matched by its capitals, its small let
 
 Under the same description a key's path never changes, unless you reserve a name with a character that Unicode hasn't assigned. Reserved names are folded by the toolchain's Unicode library, now version 17, so a later one could make such a name match a key, and change that key's path. No ready-made description has one.
 
-Give the cache a folder of its own. A foreign file with an ordinary name, such as `notes.txt`, is the right spelling of the key `notes.txt`, so it isn't a stray.
+Give the cache a folder of its own. A foreign file with an ordinary name, such as `notes.txt`, is the right spelling of the key `notes.txt`, so it isn't a stray. An extension narrows that to the files that end with it.
 
 ## How keys are spelled
 These are the paths under `portable`.
@@ -135,6 +156,18 @@ With a separator, a key is split into parts, which may be empty. The last is the
 | `a/` | `a/%` | As a file, it's `%`. |
 | 255 times `a` | `aaa…a+/a%` | The `%` counts toward the limit. Only a long part's last name can have it, going by the dots in that name. |
 
+With an extension, a key's path is the same with the extension on the end, unless that would make the file's name reserved or too long. These are the paths under `portable` with `.json`.
+
+| Key | Path | Why |
+|-|-|-|
+| `report.json` | `report.json.json` | It's always added. |
+| `DRAFT` | `^^draft.json` | It's no part of the key, so capitals need no closing mark. |
+| the empty key | `+.json` | |
+| `v1.2/Notes`, with `/` | `v1.2%/^notes.json` | The file never gets `%`, and folders don't get the extension. |
+| `thumbs`, with `.db` instead | `+thumbs.db` | A name that the extension makes reserved gets `+`. |
+| 251 times `a` | `aaa…a+/+.json` | One that it makes too long becomes a folder, which holds as much as it can. The file has what's left, or `+` if that's nothing. |
+| 255 times `a` | `aaa…a+/a.json` | |
+
 If the storage forbids `%`, `^` or `+`, another character takes its place.
 
 Where normalization is ignored, a character is kept if NFC wouldn't change it together with all that's been kept since the last escape. Where names are decomposed, the same goes for NFD. So U+09BE is kept after most letters, and escaped after U+09C7, which NFC would join it to. This is decided on the characters as they're written, without capital marks, and before a long key is cut into names.
@@ -142,9 +175,10 @@ Where normalization is ignored, a character is kept if NFC wouldn't change it to
 There's one limit. Where normalization is ignored, an accent from U+0300 to U+036F that can join some character is always escaped, since it could join a hex digit or a mark. So `q` and U+0301 is `q%cc%81`. An accented letter that's one character, such as `é`, is kept.
 
 ## What's proved
-For every description that `Codec.new` accepts, with any separator or none, and every key (proved.stet, and the claims in keynames.stet):
+For every description that `Codec.new` accepts, with any separator and extension or none, and every key (proved.stet, and the claims in keynames.stet):
 - A key's path decodes to exactly that key, and so does a text key's with `decode_text`. That gives none for a key that isn't UTF-8.
 - `decode_listing` puts each path in `entries` or `strays`, just as `decode` would judge it, and keeps their order. A key's file is never lost or called a stray, and each entry is the very file that its key is stored in.
+- With an extension, a key's path ends with it, in capitals where names are listed so, and no path without it decodes to a key. The rules about names below hold with the extension on.
 - No name in a path is empty, `.`, `..` or too long, has a forbidden character, or starts or ends with one that's forbidden there.
 - No name is a reserved name or has a reserved stem, once those are case-folded and normalized as the description says. The proof compares bytes with that form. That no other name is the same to the storage is only tested.
 - Two keys never have the same path, and one key's file is never another's folder. Where the storage ignores case, both hold in every script, whether it lowercases or uppercases each character, or uses Unicode's simple or full folding. Beyond ASCII, the proof requires one fact about single characters, which proved.tests checks for each of them. It doesn't cover normalization.
@@ -155,7 +189,8 @@ For every description that `Codec.new` accepts, with any separator or none, and 
 - It gives a prefix for no other path. This is checked on every call: it works out the prefix's folder again and compares.
 
 For any input:
-- `Codec.new` accepts a description that has a limit of 3 bytes or more, doesn't forbid a hex digit, `%`, `+` or `^`, reserves no name that starts with one of those marks, and has an ASCII separator or none. The proof takes the package's word for how reserved names are folded.
+- `Codec.new` accepts a description that has a limit of 3 bytes or more, doesn't forbid a hex digit, `%`, `+` or `^`, reserves no name that starts with one of those marks, and has an ASCII separator or none. Any extension has to have the right form, be shorter than the limit, and have no character that's forbidden where it stands. The proof takes the package's word for how reserved names are folded.
+- It refuses an extension of any other form.
 - Each of the seven calls finishes, and can't panic, short of running out of memory.
 
 The proofs take the unicode library's word for case and normal forms.
@@ -166,7 +201,8 @@ The proofs take the unicode library's word for case and normal forms.
 - Which of the other folders are pieces and which are foreign. Every short path of a few characters is compared with a plain version of the rule.
 - That a character is escaped only for a join or a swap that would happen. Every pair of marks is tried against Unicode 17, and so is each character that can join another, after nearly every character. Apart from Hangul, each pair that joins is also tried with every mark between.
 - That a reserved name is matched in all its cases and normal forms, under six ways of ignoring case. Each character that has another form is tried as a reserved name, apart from most Hangul syllables, and so are short runs of letters and accents.
-- The spellings in the tables above, how few marks capitals take, which spare marks are used, and which of the other descriptions are refused.
-- That the format stays the same from one version to the next. tests/format.tests pins the ready-made descriptions, the defaults, the spare marks and every character's spelling. tests/plain_format.tests compares paths with a second, plain version of the format.
+- That an extension changes nothing else in a path unless the storage would refuse it, and no answer about folders. Short and generated keys are compared with their paths and folders without one.
+- The spellings in the tables above, how few marks capitals take, which spare marks are used, which of the other descriptions are refused, and the reason that each refusal gives.
+- That the format stays the same from one version to the next, and so that a description without an extension gives the paths that it always did. tests/format.tests pins the ready-made descriptions, the defaults, the spare marks and every character's spelling. tests/plain_format.tests compares paths with a second, plain version of the format.
 - That a key of one letter and a million marks is encoded and decoded in good time, and so is one of a million separators. A folder that's a million deep is found and recognized in good time too.
 - That the four ready-made descriptions suit their systems. tests/systems.tests judges their paths by each system's rules, written out separately. Those rules weren't checked on macOS or Windows: paths have only been tried on a real Linux file system.

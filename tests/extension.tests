@@ -136,6 +136,10 @@ test "so is one that ends with a letter that ends folders" {
     case: :uppercased,
   }) fails :extension_ends_with_mark('Z')
 
+  // README.md's way out.
+  q_joins = Storage { ..z_joins, forbidden_first: "z", extension: ".gz" }
+  expect_path(q_joins, "abc.ghij", "abc.gq/hij.gz")
+
   // The file of `abc` would be the folder of `abc.g/`.
   z_escapes = Storage { forbidden: "%{punctuation}", separator: '/' }
   expect Codec.new(z_escapes).folder_of("abc.g/") == "abc.gz"

@@ -55,6 +55,11 @@ test "the paths that README.md shows" {
   expect tree.encode("a".repeat(255)) == "a".repeat(254) + "+/a%"
   expect tree.decode(each("a%2fb.txt", "notes")) is none
 
+  // tests/extension.tests has the rows of the third.
+  json = Codec.new(keynames.Storage { ..portable, extension: ".json" })
+  expect json.decode_text("report.json") == "report"
+  expect codec.encode("DRAFT.json") == "^^draft^.json"
+
   storage = keynames.Storage { forbidden: "#?", reserved_names: ["index"], max_name_bytes: 143 }
   expect Codec.new(storage).encode("index") == "+index"
 }
