@@ -5,7 +5,7 @@ The ticket for extensions says that a key's path is today's with the extension o
 
 - **The file's name would be reserved (rule 2).** It gets `+` in front, so under `portable` with `.db`, `thumbs` is `+thumbs.db`.
 - **The file's name would be too long (rule 2).** It becomes one more piece, which holds as much as it can, and the file has what's left, which may be nothing. With `.json`, 251 times `a` is `aaa…a+/+.json`.
-- **The extension doesn't suit the storage (rules 2 and 4).** The description is refused if the storage forbids one of the extension's characters where it stands, or the limit leaves no byte before it. So it is if the extension ends with a letter that stands in for `+`, or with a separator for `%`, since folders end with those. Picking another mark would work too, but would change the folders, which the ticket says stay as they are.
+- **The extension doesn't suit the storage (rules 2 and 4).** The description is refused if the storage forbids one of the extension's characters where it stands, or the limit leaves no byte before it. It's also refused if the extension's last letter stands in for `+`, or for `%` where there's a separator, since folders end with those. Picking another mark would work too, but would change the folders, which the ticket says stay as they are.
 
 ## Rules that must always hold
 Each holds with any separator and any extension, and with none.

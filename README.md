@@ -94,7 +94,7 @@ An extension is a dot and then one to eight small ASCII letters or digits. Where
 | `:extension_malformed` | It has any other form, as `json`, `.JSON` and `.tar.gz` do. |
 | `:extension_too_long` | It isn't shorter than `max_name_bytes`. |
 | `:extension_forbidden(c)` | The storage forbids one of its characters, or its last one at the end of a name. |
-| `:extension_ends_with_mark(c)` | Its last letter stands in for `+`, or with a separator for `%`, so a file could have a folder's name. That takes a storage that rules out nearly all punctuation as marks. Add the letter to `forbidden_first`, and the next spare mark is used. |
+| `:extension_ends_with_mark(c)` | Its last letter stands in for `+`, or for `%` where there's a separator, so a file could have a folder's name. That takes a storage that rules out nearly all punctuation as marks. Add the letter to `forbidden_first`, and the next spare mark is used. |
 
 **Adding an extension makes a new description,** and so does changing it. Under the new one, old files are strays or read as other keys. With `.json`, the old `user42` is a stray, and the old `report.json` is the key `report`. If you've been adding `.json` to your keys yourself, move the store over as above, taking it off each key, since some paths differ: the key `DRAFT.json` was `^^draft^.json`, and `DRAFT` is now `^^draft.json`.
 

@@ -3,7 +3,7 @@
 //
 // A long part is cut into pieces, which are folders whose names end with a joiner. A spelling has
 // no joiners or slashes, so its last name can't look like a piece. That may be a joiner alone, if
-// the part is empty, but a piece's name is longer.
+// there's nothing left for it to hold, but a piece's name is longer.
 //
 // With a separator, the last name may be a folder's too. So that no name is used for both, an
 // escape mark ends a file's name that has no dot, and a folder's name that has one. A spelling
