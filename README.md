@@ -175,25 +175,42 @@ Where normalization is ignored, a character is kept if NFC wouldn't change it to
 There's one limit. Where normalization is ignored, an accent from U+0300 to U+036F that can join some character is always escaped, since it could join a hex digit or a mark. So `q` and U+0301 is `q%cc%81`. An accented letter that's one character, such as `é`, is kept.
 
 ## What's proved
-For every description that `Codec.new` accepts, with any separator and extension or none, and every key (proved.stet, and the claims in keynames.stet):
-- A key's path decodes to exactly that key, and so does a text key's with `decode_text`. That gives none for a key that isn't UTF-8.
-- `decode_listing` puts each path in `entries` or `strays`, just as `decode` would judge it, and keeps their order. A key's file is never lost or called a stray, and each entry is the very file that its key is stored in.
-- With an extension, a key's path ends with it, in capitals where names are listed so, and no path without it decodes to a key. The rules about names below hold with the extension on.
-- No name in a path is empty, `.`, `..` or too long, has a forbidden character, or starts or ends with one that's forbidden there.
-- No name is a reserved name or has a reserved stem, once those are case-folded and normalized as the description says. The proof compares bytes with that form. That no other name is the same to the storage is only tested.
-- Two keys never have the same path, and one key's file is never another's folder. Where the storage ignores case, both hold in every script, whether it lowercases or uppercases each character, or uses Unicode's simple or full folding. Beyond ASCII, the proof requires one fact about single characters, which proved.tests checks for each of them. It doesn't cover normalization.
-- No two paths decode to the same key. This is checked on every call: `decode` encodes the key again and compares.
-- A prefix has a folder just if it ends with the separator. That folder holds the file of each key that starts with the prefix, and of no other. This holds where case is ignored too, in the same ways and with the same fact required as above. It doesn't cover normalization.
+These hold for every key, under every description that `Codec.new` accepts, with or without a separator or an extension. The claims are in proved.stet and keynames.stet.
+
+Getting keys back:
+- A key's path decodes to exactly that key. `decode_text` gives the same key as text, or none if it isn't UTF-8.
+- No other path decodes to that key. This is checked on every call: `decode` encodes the key again and compares.
+- `decode_listing` makes an entry of each path that decodes, and a stray of each other one, and keeps their order.
+- With an extension, every key's path ends with it, and no path without it decodes. It's in capitals where names are listed in capitals.
+
+Storing them:
+- No name in a path is empty, `.`, `..` or too long, or has a character where it's forbidden.
+- No name is reserved or has a reserved stem. That's proved for one form of each reserved name: the one in the case and normal form that paths are written in. Its other forms are only tested.
+- Two keys never share a file, even where case is ignored.
+- One key's file is never another key's folder, even where case is ignored.
+
+Folders:
+- A prefix has a folder if it ends with the separator, and not otherwise.
+- That folder holds the file of every key that starts with the prefix, and of no other key, even where case is ignored.
 - The path of a prefix followed by any key is the prefix's folder, a slash, and that key's own path.
 - `folder_kind` gives a prefix's folder its prefix back, and calls no folder in any key's path foreign.
 - It gives a prefix for no other path. This is checked on every call: it works out the prefix's folder again and compares.
 
-For any input:
-- `Codec.new` accepts a description that has a limit of 3 bytes or more, doesn't forbid a hex digit, `%`, `+` or `^`, reserves no name that starts with one of those marks, and has an ASCII separator or none. Any extension has to have the right form, be shorter than the limit, and have no character that's forbidden where it stands. The proof takes the package's word for how reserved names are folded.
-- It refuses an extension of any other form.
+And for any input:
 - Each of the seven calls finishes, and can't panic, short of running out of memory.
+- `Codec.new` refuses an extension that isn't a dot and one to eight small ASCII letters or digits.
+- It accepts a description that meets all of these:
+  - The limit is 3 bytes or more.
+  - The hex digits, `%`, `+` and `^` aren't forbidden.
+  - No reserved name or stem starts with `%`, `+` or `^`, once the package has folded and normalized it.
+  - Any separator is ASCII.
+  - Any extension has the right form, is shorter than the limit, and has no character where it's forbidden.
 
-The proofs take the unicode library's word for case and normal forms.
+Where the proofs stop:
+- **Normalization is only tested.** A storage such as APFS takes `é` and `e` with a combining accent to be the same name. The proofs about sharing a file or a folder don't cover that, so under `macos`, `portable` and the default description, those rules rest partly on tests.
+- **A path has to come back byte for byte.** If a listing shows a key's file in another case or normal form, it's a stray, and its folder may be called foreign.
+- **Ignoring case means one of four ways,** in any script: lowercasing each character, uppercasing each one, or Unicode's simple or full folding. Those proofs need the package's tables of letters to agree with the unicode library's, which proved.tests checks for every character.
+- **The unicode library is trusted** to be right about case and normal forms.
 
 ## What's only tested
 - That paths stay distinct under normalization, alone or with case ignored too, and are listed unchanged. Every character is tried against Unicode 17, and generated keys are stored on a model of the storage.
