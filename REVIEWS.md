@@ -24,3 +24,31 @@ README.md or NOTES.md names each of these, so none is a bug. Each was tried, and
 6. **`portable` leaves `pagefile.sys` and `system volume information` as they are.** They'd clash with Windows' own if the store were the top of a drive.
 
 The other gaps that are named behave as described, and seem harmless: `c++` is a piece, a forbidden character's other case or normal form is written, an accent after `q` is escaped, and reserved names are folded by the toolchain's Unicode version.
+
+## 2027-01-08, a second review, at f2264ab
+**One bug, which makes names unreadable and loses no data.**
+
+### Bug: every Cherokee letter is escaped where case is ignored
+- **Input.** `encode("ᏣᎳᎩ")` (U+13E3 U+13B3 U+13A9), and the same word in small letters, `ꮳꮃꭹ` (U+ABB3 U+AB83 U+AB79). It's the same under `portable`, `macos`, `windows` and the default description.
+- **Right answer.** `^^ꮳꮃꭹ` and `ꮳꮃꭹ`, as `ЖУК` is `^^жук`. SPEC.md keeps as much readable as it can, and README.md says that NOTES.md names the visible characters that aren't kept. No rule there covers these. They're in Unicode 9, normalization leaves them alone, and their cases are 86 simple pairs that no other character maps to. The small letters stay distinct when they're lowercased, uppercased or folded. Osage and Old Hungarian, whose pairs are as new, are kept.
+- **What it did.** It gave `%e1%8f%a3%e1%8e%b3%e1%8e%a9` and `%ea%ae%b3%ea%ae%83%ea%ad%b9`. All 172 letters are escaped, so no Cherokee word can be read in a listing, and a key of 29 letters needs a folder. The keys do decode.
+- **For the owner.** The right answer changes these keys' paths, which rule 6 forbids unless you allow it.
+
+### What was tried
+This looked where the first review didn't. It used a separate program that added the package, and real files only on Linux.
+
+- Each of the 127,736 visible characters of Unicode 9 under the four ready-made descriptions, asking of each escape whether a documented rule calls for it. Only Cherokee had none.
+- 1.2 million real phrases from the translations of 184 locales, under `portable`. Each came back, and none clashed with another of its locale once folded and normalized.
+- 36 real stores, with three separators, with and without extensions. Each took up to 100 random saves, folder renames and folder deletes, and then matched a plain map of its keys. Each was also copied through tar, zip and git. Only git left anything out (gap 8).
+- The demo killed 200 times as it ran, four copies of it writing to one folder at once, and keys of 130,000 bytes. No key was lost or invented. The slowest, some 1,500 folders deep, took 14 s.
+- 210,000 calls under 300 descriptions, with byte order marks, bad UTF-8 and characters beyond U+FFFF. The native, development, JavaScript and WebAssembly builds gave the same answers, and time stayed in proportion in the last two.
+- Keys of 50 MB, which took under 5 s and at most 1 GB to encode and decode.
+- `stet prove deps` in that program, and `stet release` of README.md's two programs. All pass, once the sync tool's folder is listed in package.stet.
+
+### More gaps, for the owner to decide
+None of these breaks a rule. They're numbered on from the first review's.
+
+7. **Under `linux` with no extension, a crash can leave a false key.** A killed `io.Folder.save`, which README.md uses, leaves a file such as `.k128.956562d65d613b23.saving~`. The 200 kills left 18. That name decodes as a key, so giving the cache a folder of its own doesn't prevent it. It's a stray under the other three descriptions, or with `.json`.
+8. **Under `linux` and `windows`, a key's file can be named `.git`.** The keys `.git` and, with `/`, `sub/.git` are their own paths. `git add` skips those files without a word, so a store that's kept in git loses them. `macos` and `portable` write `+.git`.
+9. **Everyday Turkish and Greek get escapes where case is ignored,** mostly for `ı`, `İ` and `ς`, as NOTES.md's rule on simple pairs says. A letter or an accent was escaped in 42% of the Turkish phrases and 39% of the Greek. `Kırmızı` is `^k%c4%b1rm%c4%b1z%c4%b1`. If you allow paths to change for Cherokee, that's the time to settle these too.
+10. **A program that keeps its codec in a constant can't be released.** `const names: Codec = Codec.new(keynames.portable)` builds and runs, but `stet release` says that the claim at alphabet.stet:26 isn't proved for it. Making the codec in a function works. Whether the package or the toolchain is at fault wasn't settled.
