@@ -1,11 +1,7 @@
 # Notes
 
 ## Open questions about the spec
-The ticket for extensions says that a key's path is today's with the extension on the end. In three places that would break a rule below, so the rule is kept. Are these the answers that you want? By rule 6, the first two can't change once files have been written.
-
-- **The file's name would be reserved (rule 2).** It gets `+` in front, so under `portable` with `.db`, `thumbs` is `+thumbs.db`.
-- **The file's name would be too long (rule 2).** It becomes one more piece, which holds as much as it can, and the file has what's left, which may be nothing. With `.json`, 251 times `a` is `aaa…a+/+.json`.
-- **The extension doesn't suit the storage (rules 2 and 4).** The description is refused if the storage forbids one of the extension's characters where it stands, or the limit leaves no byte before it. It's also refused if the extension's last letter stands in for `+`, or for `%` where there's a separator, since folders end with those. Picking another mark would work too, but would change the folders, which the ticket says stay as they are.
+None.
 
 ## Rules that must always hold
 Each holds with any separator and any extension, and with none.
@@ -15,7 +11,7 @@ Each holds with any separator and any extension, and with none.
 3. Two of my keys never share a file, however my storage compares names, and its normalization never changes a path. Both hold whichever marks my description ends up with.
 4. One key's file is never another key's folder.
 5. A file that isn't spelled exactly as the package would spell it is never taken for one of my keys.
-6. A key's path depends only on the key and my description of the storage, so files that I wrote last year still decode.
+6. A key's path depends only on the key and my description of the storage, so files that I wrote last year still decode. That includes three answers about extensions, as README.md gives them: the `+` before a name that the extension makes reserved, the extra piece for one that it makes too long, and the refusals.
 7. Where normalization is ignored or names are decomposed, no character is escaped for a join or a swap that wouldn't happen, apart from the accents that README.md names.
 8. A prefix's folder holds exactly the keys that start with that prefix, however my storage compares names. The path of a prefix followed by any key is the prefix's folder, a slash, and that key's own path, so renaming the folder renames them all.
 9. No folder in any key's path is called foreign.
