@@ -18,6 +18,7 @@ Each holds with any separator and any extension, and with none.
 10. Time stays in proportion to the key's length, even for a million separators.
 11. With an extension, every key's file ends with it, and no file without it is ever taken for a key.
 12. A description without an extension gives every answer that it gave before there were extensions.
+13. README.md's sync tool never deletes a file that isn't a key's.
 
 ## Other rules that a user would notice
 - Control and format characters, those that Unicode calls default-ignorable, spaces other than U+0020, U+FFFD, private-use characters and any added after Unicode 9 are always escaped. A symbol that only looks blank, such as U+2800, is kept.
@@ -34,3 +35,4 @@ Each holds with any separator and any extension, and with none.
 - An extension is never escaped or split, and doesn't change which marks are used. It may have the separator in it, or a letter that serves as a mark. An empty one is refused, and isn't taken for none.
 - A description is refused if its limit is under 3 bytes, if its separator isn't ASCII, if it forbids a hex digit inside or at the end of a name, or if it leaves too few characters for marks.
 - `windows` and `portable` escape `~`, which could spell another file's short alias. They keep keys off `desktop.ini`, `thumbs.db` and names that start with `$`, but not off `pagefile.sys` or `System Volume Information`, which are only at the top of a drive. `macos` and `portable` keep keys off names that start with a dot, such as `.DS_Store`.
+- When README.md's sync tool deletes a prefix, it keeps and reports a link or a pipe, even one with a key's name. A folder in the prefix that was already empty is removed, unless it's foreign.

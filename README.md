@@ -53,7 +53,7 @@ fn main() {
   renamed = folder_of(codec, "Reports/2026/")
   make_parents(store, renamed)
   store.rename_new(folder_of(codec, "drafts/"), renamed)
-  store.remove_tree(folder_of(codec, "trash/"))
+  delete_keys(codec, store, folder_of(codec, "trash/"))
 
   // Walk the store, and stay out of folders like .git.
   for entry in store.walk(enter: path => codec.folder_kind(path) is not :foreign) {
@@ -65,6 +65,27 @@ fn main() {
   }
 }
 
+// Removes the keys' files in a folder, and each folder that this leaves empty. The rest stays.
+fn delete_keys(codec: Codec, store: io.Folder, folder: Str) {
+  // Start at the top, since where case is ignored, opening trash could open a foreign Trash.
+  entries = store.walk(enter: path => {
+    (is_within(path, folder) or is_within(folder, path)) and codec.folder_kind(path) is not :foreign
+  })
+
+  // In reverse, a folder comes after all that's in it.
+  for entry in reverse entries {
+    path = entry.name
+    if not is_within(path, folder) { continue }
+    match entry.stat.kind {
+      :file if codec.decode(path) is not none => store.remove(path)
+      :folder if codec.folder_kind(path) is not :foreign => _ = store.remove_folder_if_empty(path)
+      else => Console.print("kept: {path}")
+    }
+  }
+}
+
+fn is_within(path: Str, folder: Str) -> Bool { path == folder or path.starts_with("{folder}/") }
+
 fn folder_of(codec: Codec, prefix: Str) -> Text {
   codec.folder_of(prefix) else panic("a prefix has to end with the separator")
 }
@@ -74,7 +95,9 @@ fn make_parents(store: io.Folder, path: Str) {
 }
 ```
 
-Renaming or deleting a folder takes any strays in it along. A foreign folder with an ordinary name, such as `build`, is the right spelling of the prefix `build/`, so it isn't called foreign.
+Deleting a prefix removes its keys' files, and each folder that this leaves empty, up to the prefix's own. Each stray and foreign folder in it stays, and the tool prints `kept: ` and its path. Renaming a prefix takes them along.
+
+A foreign folder with an ordinary name, such as `build`, is the right spelling of the prefix `build/`, so it isn't called foreign. So `trash/build/out.o` is a key's file whoever wrote it, and is deleted.
 
 **Adding a separator makes a new description,** and so does changing it. Under the new one, old files may be strays or read as other keys. With `/`, the old `a%2fb.txt` is a stray, and so is any file without a dot. To move a store over, decode each path with the old description and encode its key with the new one, into another folder.
 
@@ -222,4 +245,5 @@ Where the proofs stop:
 - The spellings in the tables above, how few marks capitals take, which spare marks are used, which of the other descriptions are refused, and the reason that each refusal gives.
 - That the format stays the same from one version to the next, and so that a description without an extension gives the paths that it always did. tests/format.tests pins the ready-made descriptions, the defaults, the spare marks and every character's spelling. tests/plain_format.tests compares paths with a second, plain version of the format.
 - That a key of one letter and a million marks is encoded and decoded in good time, and so is one of a million separators. A folder that's a million deep is found and recognized in good time too.
+- That the sync tool above deletes just its keys' files and their empty folders. test/sync.sh runs it on real files, with keys, strays and links in each kind of folder.
 - That the four ready-made descriptions suit their systems. tests/systems.tests judges their paths by each system's rules, written out separately. Those rules weren't checked on macOS or Windows: paths have only been tried on a real Linux file system.
