@@ -1,0 +1,21 @@
+// A stray may be a key's own file under another spelling, so it isn't safe to delete.
+import keynames { Codec, Storage, portable }
+
+const readme: Str = embed "../README.md"
+
+test "a key's file is a stray once it's listed in NFD or with a capital" {
+  codec = Codec.new(portable)
+  expect codec.decode_text("caf\u{e9}") == "caf\u{e9}"
+  expect codec.decode("cafe\u{301}") is none
+
+  tree = Codec.new(Storage { ..portable, separator: '/' })
+  expect tree.encode("photos/a.jpg") == "photos/a.jpg"
+  expect tree.decode("Photos/a.jpg") is none
+  expect tree.folder_kind("Photos") is :foreign
+}
+
+test "README.md warns of that where it first explains strays" {
+  (introduction, _) = readme.cut_text("\n## ")
+  expect introduction.contains("may be a key's file under another spelling")
+  expect introduction.contains("Report strays or set them aside")
+}
