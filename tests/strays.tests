@@ -1,5 +1,6 @@
 // A stray may be a key's own file under another spelling, so it isn't safe to delete.
 import keynames { Codec, Storage, portable }
+import unicode
 
 const readme: Str = embed "../README.md"
 
@@ -12,6 +13,15 @@ test "a key's file is a stray once it's listed in NFD or with a capital" {
   expect tree.encode("photos/a.jpg") == "photos/a.jpg"
   expect tree.decode("Photos/a.jpg") is none
   expect tree.folder_kind("Photos") is :foreign
+}
+
+test "in another case or form, it's a stray and never another key" (parts: List<Text>, cut: u8) {
+  codec = Codec.new(Storage { ..portable, separator: each(none, '/') })
+  path = codec.encode((parts + ["caf\u{e9}.txt"]).join("/"))
+  start = path.first_bytes(cut)
+  end = path[start.size..]
+  listed = each(unicode.upper(start) + end, start + unicode.upper(end), start + unicode.nfd(end))
+  expect (codec.decode(listed) is none) == (listed != path)
 }
 
 test "README.md warns of that where it first explains strays" {
