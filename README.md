@@ -28,6 +28,8 @@ fn main() {
 | `folder_of(prefix)` | Returns the folder that holds exactly the keys that start with a prefix, with no slash on the end. It's none unless the prefix ends with the separator. |
 | `folder_kind(path)` | Says whether a folder is a prefix's (`:prefix(bytes)`), a piece of a long name that you have to enter (`:piece`), or one that you can skip (`:foreign`). |
 
+A *stray* is a file whose path `encode` couldn't have produced. **Report strays or set them aside, and don't delete them,** since one may be a key's file under another spelling. Under `portable`, the file of the key `café` is a stray once it's listed in NFD, as it is after a copy through HFS+. With the separator `/`, so is `photos/a.jpg` when it's listed as `Photos/a.jpg`.
+
 The package touches no files itself. demo/main.stet is a small cache that does:
 
     stet build demo/main.stet -o tmp/demo
