@@ -30,6 +30,12 @@ test "the files that a desktop leaves behind are strays" {
   expect Codec.new(each(windows, portable)).decode(each("desktop.ini", "Thumbs.db")) is none
 }
 
+test "linux and windows take names that start with a dot for keys" {
+  codec = Codec.new(each(linux, windows))
+  expect codec.encode(".git") == ".git" and codec.decode_text(".git") == ".git"
+  expect codec.decode_text(".nfs0001") == ".nfs0001"
+}
+
 test "portable paths can be stored together on all three systems" (texts: List<Text>) {
   codec = Codec.new(portable)
   for storage in [linux, macos, windows] {
