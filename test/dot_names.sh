@@ -24,6 +24,19 @@ test "the key .git gets a name that git doesn't skip" {
   expect codec.decode(each(".git", ".DS_Store", ".nfs0001")) is none
   expect Codec.new(windows_no_dot).encode("$mft") == "+$mft"
 }
+
+test "each forbids a dot in front, and is otherwise what it was made from" {
+  (made, base) = each((linux_no_dot, keynames.linux), (windows_no_dot, keynames.windows))
+  expect Set.of(made.forbidden_first.char_list()) == Set.of("{base.forbidden_first}.".char_list())
+  expect Storage { ..made, forbidden_first: base.forbidden_first } == base
+}
+
+test "no file or folder starts with a dot, wherever a key is cut" (parts: List<Text>) {
+  storage = each(linux_no_dot, windows_no_dot)
+  codec = Codec.new(Storage { ..storage, separator: each(none, '/'), max_name_bytes: each(5, 255) })
+  path = codec.encode(parts.join(each(".", "/.", "/.git")))
+  expect not path.split('/').any(name => name.starts_with("."))
+}
 END
 
 stet test "$source/dot_names.stet"
