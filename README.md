@@ -124,7 +124,18 @@ An extension is a dot and then one to eight small ASCII letters or digits. Where
 **Adding an extension makes a new description,** and so does changing it. Under the new one, old files are strays or read as other keys. With `.json`, the old `user42` is a stray, and the old `report.json` is the key `report`. If you've been adding `.json` to your keys yourself, move the store over as above, taking it off each key, since some paths differ: the key `DRAFT.json` was `^^draft^.json`, and `DRAFT` is now `^^draft.json`.
 
 ## Describing a storage
-Use `linux`, `macos`, `windows` or `portable`, which suits all three, or write your own:
+Use `linux`, `macos`, `windows` or `portable`, which suits all three.
+
+**`linux` and `windows` take names that start with a dot for keys.** Under them, the key `.git` is its own path. Git silently skips a file of that name, so a store that's kept in git loses that key. And another program's `.nfs0001` passes for a key. These two also forbid a dot in front, as `macos` and `portable` do, and still forbid all that `linux` and `windows` did:
+
+```stet
+const linux_no_dot = keynames.Storage { ..keynames.linux, forbidden_first: "." }
+const windows_no_dot = keynames.Storage { ..keynames.windows, forbidden_first: " $." }
+```
+
+Under both, the key `.git` is `+.git`, and the files `.git`, `.DS_Store` and `.nfs0001` are strays. **Each is a new description,** under which an old file whose name starts with a dot is a stray, so move a store over as above.
+
+You can also write your own:
 
 ```stet
 storage = keynames.Storage { forbidden: "#?", reserved_names: ["index"], max_name_bytes: 143 }
