@@ -258,5 +258,6 @@ Where the proofs stop:
 - The spellings in the tables above, how few marks capitals take, which spare marks are used, which of the other descriptions are refused, and the reason that each refusal gives.
 - That the format stays the same from one version to the next, and so that a description without an extension gives the paths that it always did. tests/format.tests pins the ready-made descriptions, the defaults, the spare marks and every character's spelling. tests/plain_format.tests compares paths with a second, plain version of the format.
 - That a key of one letter and a million marks is encoded and decoded in good time, and so is one of a million separators. A folder that's a million deep is found and recognized in good time too.
+- That a program can be released with its codec in a constant. test/release.sh tries the ready-made descriptions, the default one and some that use every field.
 - That the sync tool above deletes just its keys' files and their empty folders. test/sync.sh runs it on real files, with keys, strays and links in each kind of folder.
 - That the four ready-made descriptions suit their systems. tests/systems.tests judges their paths by each system's rules, written out separately. Those rules weren't checked on macOS or Windows: paths have only been tried on a real Linux file system.

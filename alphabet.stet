@@ -24,7 +24,7 @@ pub type Alphabet {
 }
   claim @storage.max_name_bytes >= min_name_limit
   claim every value in 0..16 {
-    allows(@storage, Char(hex_digit(@storage.case, u8(value))), true)
+    allows_ascii(@storage, hex_digit(@storage.case, u8(value)), true)
   }
   claim is_sound_mark(@storage, @escape_mark) and is_sound_mark(@storage, @joiner)
   claim @escape_mark != @joiner
@@ -237,8 +237,20 @@ pub fn Alphabet.neighbors_after(self, before: Neighbors, symbol: Symbol) -> Neig
 
 // The claims above are written in terms of these definitions.
 
+// What `allows` says of an ASCII character. Alphabet's own claims have to use this, since a release
+// proves them for each codec that's kept in a constant, and can't see into `has_char` there.
+spec fn allows_ascii(storage: Storage, byte: u8, is_last: Bool) -> Bool {
+  ' ' <= byte <= '~'
+    and byte != '/'
+    and not utf8_chars(storage.forbidden).has(Int(byte))
+    and not (is_last and utf8_chars(storage.forbidden_last).has(Int(byte)))
+}
+
 spec fn is_sound_mark(storage: Storage, mark: Ascii) -> Bool {
-  can_be_mark(storage, mark)
+  allows_ascii(storage, mark, true)
+    and not utf8_chars(storage.forbidden_first).has(Int(mark))
+    and (every name in storage.reserved_names { name.get(0) != mark })
+    and (every stem in storage.reserved_stems { stem.get(0) != mark })
     and is_in_written_case(storage.case, Char(mark))
     and digit_of(mark) >= 16
     and mark is not '.' | ' '
@@ -248,8 +260,7 @@ spec fn is_sound_extension(storage: Storage, extension: [u8]) -> Bool {
   2 <= extension.size < storage.max_name_bytes
     and extension[0] == '.'
     and every at, byte in extension {
-      byte < 128
-        and allows(storage, Char(byte), at == extension.size - 1)
+      allows_ascii(storage, byte, at == extension.size - 1)
         and is_in_written_case(storage.case, Char(byte))
     }
 }
