@@ -1,7 +1,113 @@
 // Every visible character that's escaped has its reason in README.md or NOTES.md.
 import keynames { Codec, Storage, linux, macos, portable, windows }
+import unicode
+import ./samples { all_characters, joining_characters }
+import ./unicode_9 { is_in_unicode_9 }
 
 const notes: Str = embed "../NOTES.md"
+const readme: Str = embed "../README.md"
+
+// The reasons for escaping a character whatever comes before it, each with some of the words that
+// give it. every_character.tests tries the escapes for a join or a swap.
+table Reason         | words: Str {
+  slash              | "A slash in it is escaped"
+  replacement        | "U+FFFD"
+  too_new            | "added after Unicode 9"
+  forbidden          | "Characters that no name may contain"
+  forbidden_last     | "Characters that no name may start or end with"
+  listed_in_capitals | "in capitals is given only ASCII"
+  unpaired_letter    | "whose cases aren't a simple pair"
+  changed_by_nfc     | "kept if NFC wouldn't change it"
+  changed_by_nfd     | "the same goes for NFD"
+  joining_accent     | "that can join some character is always escaped"
+  too_wide           | "wouldn't fit in a name between two marks"
+}
+
+test "README.md or NOTES.md gives each reason" {
+  words = each(Reason.all).words
+  expect readme.contains(words) or notes.contains(words)
+}
+
+// A description, and the marks that it ends up with. The first is the one for escapes.
+data Sample { storage: Storage, marks: Text = "%+^" }
+
+const descriptions: List<Sample> = [
+  Sample { storage: linux, marks: "%+" },
+  Sample { storage: macos },
+  Sample { storage: windows },
+  Sample { storage: portable },
+  Sample { storage: Storage {} },
+  Sample { storage: Storage { case: :sensitive }, marks: "%+" },
+  Sample { storage: Storage { case: :uppercased, forbidden: "Zy" } },
+  Sample { storage: Storage { non_ascii: :decomposed } },
+  Sample { storage: Storage { non_ascii: :forbidden } },
+  Sample { storage: Storage { max_name_bytes: 4, extension: ".a" } },
+  Sample { storage: Storage { forbidden: "zYé東", forbidden_last: "xWж" } },
+  Sample { storage: Storage { forbidden_first: "%+^=_-!@,#$&;" }, marks: "zqj" },
+]
+
+// A character of a key, with the case that it'd be written in, and whether NFC can join it to any.
+data Candidate { c: Char, written: Char, is_last: Bool, can_join: Bool }
+
+fn Reason.applies(self, sample: Sample, candidate: Candidate) -> Bool {
+  Candidate { c, written, is_last, can_join } = candidate
+  storage = sample.storage
+  text = "{written}"
+  match self {
+    :slash => c == '/'
+    :replacement => c == '\u{fffd}'
+    :too_new => not is_in_unicode_9(c)
+    :forbidden => storage.forbidden.chars.has(written)
+    :forbidden_last => is_last and storage.forbidden_last.chars.has(written)
+    :listed_in_capitals => storage.case is :uppercased and Int(c) >= 128
+    :unpaired_letter => storage.case is :ignored and unicode.is_letter(c) and is_unpaired(c)
+    :changed_by_nfc => storage.non_ascii is :normalization_ignored and unicode.nfc(text) != text
+    :changed_by_nfd => storage.non_ascii is :decomposed and unicode.nfd(text) != text
+    :joining_accent =>
+      storage.non_ascii is :normalization_ignored and can_join and c is '\u{300}'..='\u{36f}'
+    :too_wide => text.size + 2 > storage.max_name_bytes
+  }
+}
+
+// Whether a character has another case, but isn't one of two characters that lead to each other.
+fn is_unpaired(c: Char) -> Bool {
+  (small, capital) = (unicode.lower("{c}"), unicode.upper("{c}"))
+  small.char_count() != 1
+    or capital.char_count() != 1
+    or unicode.upper(small) != capital
+    or unicode.lower(capital) != small
+    or ("{c}" != small and "{c}" != capital)
+}
+
+fn written_form(storage: Storage, c: Char) -> Char {
+  match storage.case {
+    :sensitive => c
+    :ignored => unicode.lower_char(c)
+    :uppercased => unicode.upper_char(c)
+  }
+}
+
+fn is_visible(c: Char) -> Bool {
+  unicode.is_printable(c) and not unicode.is_default_ignorable(c)
+}
+
+test "a visible character is escaped if one of those reasons applies, and only then" {
+  set_time_limit(120s)
+  sample = each(descriptions)
+  is_last = each(false, true)
+  codec = Codec.new(sample.storage)
+  joining = joining_characters()
+  var misjudged = List<Char>()
+  for c in all_characters().filter(is_visible) {
+    path = codec.encode(if is_last { "0{c}" } else { "{c}0" })
+    written = written_form(sample.storage, c)
+    candidate = Candidate { c, written, is_last, can_join: joining.has(c) }
+    has_reason = Reason.all.any(reason => reason.applies(sample, candidate))
+    if path.bytes.has(sample.marks[0]) != has_reason { misjudged.push(c) }
+  }
+
+  expect misjudged.is_empty()
+}
 
 test "Cherokee is escaped where case is ignored" {
   codec = Codec.new(each(portable, macos, windows, Storage {}))
