@@ -19,11 +19,16 @@ Each holds with any separator and any extension, and with none.
 11. With an extension, every key's file ends with it, and no file without it is ever taken for a key.
 12. A description without an extension gives every answer that it gave before there were extensions.
 13. README.md's sync tool never deletes a file that isn't a key's.
+14. Every visible character that's escaped has its reason in README.md or NOTES.md.
 
 ## Other rules that a user would notice
 - Control and format characters, those that Unicode calls default-ignorable, spaces other than U+0020, U+FFFD, private-use characters and any added after Unicode 9 are always escaped. A symbol that only looks blank, such as U+2800, is kept.
-- Where case is ignored, a letter whose cases aren't a simple pair, such as ß, ς or ı, is escaped.
-- A storage that lists names in capitals is given only ASCII.
+- A character that serves as a mark is escaped. Those are usually `%`, `+` and, unless case is sensitive, `^`.
+- A forbidden character is escaped, and so is one in `forbidden_last` that ends a key or a part.
+- A letter is judged in the case that it's written in. So where case is ignored and `z` is forbidden or a mark, `Z` is escaped too.
+- Where case is ignored, a character whose cases aren't a simple pair, such as ß, ς, ı, İ or the iota subscript U+0345, is escaped.
+- Where case is ignored, the 172 Cherokee letters are escaped: U+13A0 to U+13F5, U+13F8 to U+13FD, and U+AB70 to U+ABBF. Their cases are simple pairs, but Unicode folds them to capitals, and a letter is only written in a form that both lowercasing and folding leave alone. Keeping them now would turn stored files into strays (rule 6).
+- A storage that lists names in capitals is given only ASCII. So is one whose `non_ascii` is `:forbidden`.
 - A character is never split between names, though an escape may be. One that wouldn't fit in a name between two marks is escaped.
 - A listed name has to match byte for byte. One in another case or normal form is a stray, even if the storage would open it for the key.
 - Where case and normalization are both ignored, a reserved name is folded in both NFC and NFD, which can differ for a Greek iota subscript.

@@ -252,6 +252,7 @@ Where the proofs stop:
 - That paths stay distinct under normalization, alone or with case ignored too, and are listed unchanged. Every character is tried against Unicode 17, and generated keys are stored on a model of the storage.
 - That a prefix's folder holds just its keys under normalization too. Short and generated keys are compared as that model would compare them.
 - Which of the other folders are pieces and which are foreign. Every short path of a few characters is compared with a plain version of the rule.
+- That each visible character that's escaped has its reason here or in NOTES.md. Every one is tried under the ready-made descriptions and eight others.
 - That a character is escaped only for a join or a swap that would happen. Every pair of marks is tried against Unicode 17, and so is each character that can join another, after nearly every character. Apart from Hangul, each pair that joins is also tried with every mark between.
 - That a reserved name is matched in all its cases and normal forms, under six ways of ignoring case. Each character that has another form is tried as a reserved name, apart from most Hangul syllables, and so are short runs of letters and accents.
 - That an extension changes nothing else in a path unless the storage would refuse it, and no answer about folders. Short and generated keys are compared with their paths and folders without one.

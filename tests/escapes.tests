@@ -13,10 +13,13 @@ table Reason         | words: Str {
   slash              | "A slash in it is escaped"
   replacement        | "U+FFFD"
   too_new            | "added after Unicode 9"
-  forbidden          | "Characters that no name may contain"
-  forbidden_last     | "Characters that no name may start or end with"
+  mark               | "that serves as a mark is escaped"
+  forbidden          | "A forbidden character is escaped"
+  forbidden_last     | "one in `forbidden_last` that ends a key"
   listed_in_capitals | "in capitals is given only ASCII"
-  unpaired_letter    | "whose cases aren't a simple pair"
+  only_ascii         | "one whose `non_ascii` is `:forbidden`"
+  unpaired_cases     | "a character whose cases aren't a simple pair"
+  cherokee           | "the 172 Cherokee letters are escaped"
   changed_by_nfc     | "kept if NFC wouldn't change it"
   changed_by_nfd     | "the same goes for NFD"
   joining_accent     | "that can join some character is always escaped"
@@ -57,10 +60,13 @@ fn Reason.applies(self, sample: Sample, candidate: Candidate) -> Bool {
     :slash => c == '/'
     :replacement => c == '\u{fffd}'
     :too_new => not is_in_unicode_9(c)
+    :mark => sample.marks.chars.has(written)
     :forbidden => storage.forbidden.chars.has(written)
     :forbidden_last => is_last and storage.forbidden_last.chars.has(written)
     :listed_in_capitals => storage.case is :uppercased and Int(c) >= 128
-    :unpaired_letter => storage.case is :ignored and unicode.is_letter(c) and is_unpaired(c)
+    :only_ascii => storage.non_ascii is :forbidden and Int(c) >= 128
+    :unpaired_cases => storage.case is :ignored and is_unpaired(c)
+    :cherokee => storage.case is :ignored and is_cherokee(c)
     :changed_by_nfc => storage.non_ascii is :normalization_ignored and unicode.nfc(text) != text
     :changed_by_nfd => storage.non_ascii is :decomposed and unicode.nfd(text) != text
     :joining_accent =>
@@ -77,6 +83,10 @@ fn is_unpaired(c: Char) -> Bool {
     or unicode.upper(small) != capital
     or unicode.lower(capital) != small
     or ("{c}" != small and "{c}" != capital)
+}
+
+fn is_cherokee(c: Char) -> Bool {
+  c is '\u{13a0}'..='\u{13f5}' | '\u{13f8}'..='\u{13fd}' | '\u{ab70}'..='\u{abbf}'
 }
 
 fn written_form(storage: Storage, c: Char) -> Char {
