@@ -52,3 +52,6 @@ None of these breaks a rule. They're numbered on from the first review's.
 8. **Under `linux` and `windows`, a key's file can be named `.git`.** The keys `.git` and, with `/`, `sub/.git` are their own paths. `git add` skips those files without a word, so a store that's kept in git loses them. `macos` and `portable` write `+.git`.
 9. **Everyday Turkish and Greek get escapes where case is ignored,** mostly for `ı`, `İ` and `ς`, as NOTES.md's rule on simple pairs says. A letter or an accent was escaped in 42% of the Turkish phrases and 39% of the Greek. `Kırmızı` is `^k%c4%b1rm%c4%b1z%c4%b1`. If you allow paths to change for Cherokee, that's the time to settle these too.
 10. **A program that keeps its codec in a constant can't be released.** `const names: Codec = Codec.new(keynames.portable)` builds and runs, but `stet release` says that the claim at alphabet.stet:26 isn't proved for it. Making the codec in a function works. Whether the package or the toolchain is at fault wasn't settled.
+
+## Settled since
+Gaps 3 and 10 are mended, and README.md warns of gaps 1 and 8. The owner keeps Cherokee escaped, and the letters of gap 9 too, and NOTES.md gives the reasons. The other gaps stay as they are.
