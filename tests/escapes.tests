@@ -1,4 +1,4 @@
-// Every visible character that's escaped has its reason in README.md or NOTES.md.
+// Rule 7: a visible character is only escaped for a reason that README.md or NOTES.md gives.
 import keynames { Codec, Storage, linux, macos, portable, windows }
 import unicode
 import ./samples { all_characters, joining_characters }
