@@ -131,5 +131,3 @@ test "Cherokee is escaped where case is ignored" {
 test "so are Turkish ı and İ, and Greek ς" {
   expect Codec.new(each(portable, macos, windows, Storage {})).encode("ıİς") == "%c4%b1%c4%b0%cf%82"
 }
-
-test "NOTES.md names the Cherokee letters" { expect notes.contains("172 Cherokee letters") }

@@ -1,14 +1,7 @@
 // How a description's extension ends each file's name.
 import keynames { Codec, Storage, linux, portable }
-
-const json = Storage { ..portable, extension: ".json" }
-const tree = Storage { ..json, separator: '/' }
-
-fn expect_path(storage: Storage, key: Str, path: Str) {
-  codec = Codec.new(storage)
-  expect codec.encode(key) == path
-  expect codec.decode_text(path) == key
-}
+import ./helpers { expect_path }
+import ./samples { json, json_tree }
 
 test "the extension is added, even if the key already ends that way" {
   expect_path(json, "user42", "user42.json")
@@ -40,17 +33,17 @@ test "a file that lacks the extension, or has it in another case, is a stray" {
 }
 
 test "with a separator, a file gets the extension and no mark" {
-  expect_path(tree, "a", "a.json")
-  expect_path(tree, "a/b", "a/b.json")
-  expect_path(tree, "a/", "a/+.json")
-  expect_path(tree, "v1.2/Notes", "v1.2%/^notes.json")
-  expect_path(tree, "a.json/nul", "a.json%/+nul.json")
+  expect_path(json_tree, "a", "a.json")
+  expect_path(json_tree, "a/b", "a/b.json")
+  expect_path(json_tree, "a/", "a/+.json")
+  expect_path(json_tree, "v1.2/Notes", "v1.2%/^notes.json")
+  expect_path(json_tree, "a.json/nul", "a.json%/+nul.json")
   expect_path(Storage { ..json, separator: '.' }, "a.json", "a/json.json")
-  expect Codec.new(tree).decode(each("a%", "a%.json", "a.json/b.json")) is none
+  expect Codec.new(json_tree).decode(each("a%", "a%.json", "a.json/b.json")) is none
 }
 
 test "folders don't get it" {
-  codec = Codec.new(tree)
+  codec = Codec.new(json_tree)
   expect codec.folder_of("v1.2/") == "v1.2%"
   expect codec.folder_kind("v1.2%") == :prefix(copy "v1.2/".bytes)
   expect codec.folder_kind("a.json") == :foreign
@@ -87,11 +80,11 @@ test "a name that it would make too long becomes a piece" {
 }
 
 test "joiners count toward the limit, and a name that's already cut stays so" {
-  narrow = Storage { ..portable, extension: ".db", max_name_bytes: 9 }
-  expect_path(narrow, "thumbs", "thumbs+/+.db")
-  expect_path(narrow, "-bcde", "+-bcde.db")
-  expect_path(narrow, "-bcdef", "+-bcdef+/+.db")
-  expect_path(narrow, "thumbs.db", "+thumbs.+/db.db")
+  short_db = Storage { ..portable, extension: ".db", max_name_bytes: 9 }
+  expect_path(short_db, "thumbs", "thumbs+/+.db")
+  expect_path(short_db, "-bcde", "+-bcde.db")
+  expect_path(short_db, "-bcdef", "+-bcdef+/+.db")
+  expect_path(short_db, "thumbs.db", "+thumbs.+/db.db")
 }
 
 test "an extension is a dot and one to eight small letters or digits" {
@@ -150,7 +143,11 @@ test "any other mark in an extension is just a letter" {
   expect_path(Storage { forbidden: "+{punctuation}", extension: ".zip" }, "", "z.zip")
   expect_path(Storage { forbidden: "%{punctuation}", extension: ".gz" }, "/", "z2f.gz")
   expect_path(Storage { forbidden: "^{punctuation}", extension: ".gz" }, "A", "za.gz")
-  expect_path(Storage { ..tree, forbidden: "%{punctuation}", extension: ".zip" }, "/", "+/+.zip")
+  expect_path(
+    Storage { ..json_tree, forbidden: "%{punctuation}", extension: ".zip" },
+    "/",
+    "+/+.zip",
+  )
 }
 
 test "without an extension, a key's ending is its own" {
@@ -160,8 +157,8 @@ test "without an extension, a key's ending is its own" {
 
 test "a million separators, or a million pieces, still take time in proportion" {
   set_time_limit(120s)
-  expect_path(tree, "/".repeat(1_000_000), "+/".repeat(1_000_000) + "+.json")
+  expect_path(json_tree, "/".repeat(1_000_000), "+/".repeat(1_000_000) + "+.json")
 
-  narrow = Storage { extension: ".c", max_name_bytes: 3 }
-  expect_path(narrow, "aa".repeat(1_000_000), "aa+/".repeat(1_000_000) + "+.c")
+  tiny = Storage { extension: ".c", max_name_bytes: 3 }
+  expect_path(tiny, "aa".repeat(1_000_000), "aa+/".repeat(1_000_000) + "+.c")
 }

@@ -1,10 +1,7 @@
 // Rules 8 and 9: the folders of prefixes, and what a walk is told about each folder.
 import keynames { Case, Codec, FolderKind, Storage, portable }
 import ./judge { compared }
-import ./samples { Sketch, Word, all_texts, cramped, parted_text_of }
-
-const tree = Storage { ..portable, separator: '/' }
-const narrow = Storage { separator: '/', max_name_bytes: 8 }
+import ./samples { Sketch, Word, all_texts, cramped, narrow_tree, parted_text_of, tree }
 
 fn expect_folder(storage: Storage, prefix: Str, folder: Str) {
   codec = Codec.new(storage)
@@ -16,7 +13,7 @@ test "a prefix that ends with the separator has a folder, which gives it back" {
   expect_folder(tree, "Photos/2026/", "^photos/2026")
   expect_folder(tree, "v1.2/", "v1.2%")
   expect_folder(tree, "/", "+")
-  expect_folder(narrow, "abcdefghi/", "abcdefg+/hi")
+  expect_folder(narrow_tree, "abcdefghi/", "abcdefg+/hi")
   expect_folder(Storage { ..portable, separator: ':' }, "user:a/b:", "user/a%2fb")
 }
 
@@ -74,14 +71,14 @@ test "a folder that no prefix has is foreign, and so is all that's inside it" {
 }
 
 test "a piece may be in the top, a prefix's folder or another piece" {
-  codec = Codec.new(narrow)
+  codec = Codec.new(narrow_tree)
   expect codec.folder_kind(each("abcdefg+", "v1.2%/abcdefg+", "+/abcdefg+/abcdefg+")) == :piece
   expect codec.folder_kind("c++") == :piece
   expect codec.folder_kind(each("abcdefg+/h", "abcdefg+/h/abcdefg+")) == :foreign
 }
 
 test "what stands in for the joiner ends a piece" {
-  codec = Codec.new(Storage { ..narrow, forbidden: "+" })
+  codec = Codec.new(Storage { ..narrow_tree, forbidden: "+" })
   expect codec.folder_kind("abcdefg=") == :piece and codec.folder_kind("abcdefg+") == :foreign
 }
 

@@ -1,16 +1,9 @@
 // Where a storage normalizes names, a character is escaped only for a neighbor that's really there.
 import keynames { Codec, NonAscii, Storage, macos, portable }
-
-fn check_path(storage: Storage, key: Str, path: Str) {
-  codec = Codec.new(storage)
-  expect codec.encode(key) == path
-  expect codec.decode_text(path) == key
-}
-
-fn check_kept(storage: Storage, key: Str) { check_path(storage, key, key) }
+import ./helpers { expect_kept, expect_path }
 
 test "everyday words keep their vowel signs and tone marks" {
-  check_kept(each(portable, macos), each("বাংলা", "தமிழ்நாடு", "മലയാളം", "ผู้ใช้"))
+  expect_kept(each(portable, macos), each("বাংলা", "தமிழ்நாடு", "മലയാളം", "ผู้ใช้"))
 }
 
 test "a path with a needless escape is a stray" {
@@ -18,40 +11,40 @@ test "a path with a needless escape is a stray" {
 }
 
 test "a vowel sign is escaped where it would join the one before, and is kept after an escape" {
-  check_kept(portable, "\u{995}\u{9cb}")
-  check_path(portable, "\u{995}\u{9c7}\u{9be}", "\u{995}\u{9c7}%e0%a6%be")
-  check_path(portable, "\u{995}\u{9c7}\u{9be}\u{9be}", "\u{995}\u{9c7}%e0%a6%be\u{9be}")
+  expect_kept(portable, "\u{995}\u{9cb}")
+  expect_path(portable, "\u{995}\u{9c7}\u{9be}", "\u{995}\u{9c7}%e0%a6%be")
+  expect_path(portable, "\u{995}\u{9c7}\u{9be}\u{9be}", "\u{995}\u{9c7}%e0%a6%be\u{9be}")
 }
 
 test "a nukta is escaped only after a letter that it would join" {
-  check_kept(portable, "\u{91c}\u{93c}")
-  check_path(portable, "\u{928}\u{93c}", "\u{928}%e0%a4%bc")
-  check_path(portable, "\u{958}", "%e0%a5%98")
+  expect_kept(portable, "\u{91c}\u{93c}")
+  expect_path(portable, "\u{928}\u{93c}", "\u{928}%e0%a4%bc")
+  expect_path(portable, "\u{958}", "%e0%a5%98")
 }
 
 test "a mark is escaped where it would swap with the one before" {
   storage = each(portable, Storage { non_ascii: :decomposed })
-  check_kept(storage, "\u{e1c}\u{e39}\u{e49}")
-  check_path(storage, "\u{e1c}\u{e49}\u{e39}", "\u{e1c}\u{e49}%e0%b8%b9")
-  check_kept(storage, each("\u{5e9}\u{5b8}\u{5c1}", "\u{645}\u{64e}\u{651}"))
-  check_path(storage, "\u{645}\u{651}\u{64e}", "\u{645}\u{651}%d9%8e")
+  expect_kept(storage, "\u{e1c}\u{e39}\u{e49}")
+  expect_path(storage, "\u{e1c}\u{e49}\u{e39}", "\u{e1c}\u{e49}%e0%b8%b9")
+  expect_kept(storage, each("\u{5e9}\u{5b8}\u{5c1}", "\u{645}\u{64e}\u{651}"))
+  expect_path(storage, "\u{645}\u{651}\u{64e}", "\u{645}\u{651}%d9%8e")
 }
 
 test "a mark may join a letter that's further back, or that already has a mark in it" {
-  check_kept(portable, "\u{628}\u{64e}\u{654}")
-  check_path(portable, "\u{627}\u{64e}\u{654}", "\u{627}\u{64e}%d9%94")
-  check_path(portable, "\u{622}\u{655}", "\u{622}%d9%95")
+  expect_kept(portable, "\u{628}\u{64e}\u{654}")
+  expect_path(portable, "\u{627}\u{64e}\u{654}", "\u{627}\u{64e}%d9%94")
+  expect_path(portable, "\u{622}\u{655}", "\u{622}%d9%95")
 }
 
 test "an accent that can join some character is always escaped" {
-  check_path(portable, "e\u{301}", "e%cc%81")
-  check_path(portable, "q\u{301}", "q%cc%81")
+  expect_path(portable, "e\u{301}", "e%cc%81")
+  expect_path(portable, "q\u{301}", "q%cc%81")
 }
 
 test "where a name is cut makes no difference to what's escaped" {
   storage = Storage { max_name_bytes: 8 }
-  check_path(storage, "বাংলা", "\u{9ac}\u{9be}+/\u{982}\u{9b2}+/\u{9be}")
-  check_path(storage, "a\u{995}\u{9c7}\u{9be}", "a\u{995}\u{9c7}+/%e0%a6%+/be")
+  expect_path(storage, "বাংলা", "\u{9ac}\u{9be}+/\u{982}\u{9b2}+/\u{9be}")
+  expect_path(storage, "a\u{995}\u{9c7}\u{9be}", "a\u{995}\u{9c7}+/%e0%a6%+/be")
 }
 
 // Looking back over the marks for each new one would take far longer than the time limit.

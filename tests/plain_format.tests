@@ -5,8 +5,8 @@
 import keynames { Case, Codec, NonAscii, Storage }
 import unicode
 import ./samples {
-  Sketch, Word, all_texts, cramped, cramped_db, neighborly_text_of, neighborly_texts,
-  parted_text_of, pieces, separators, text_of,
+  Sketch, Word, as_keys, cramped, cramped_db, neighborly_text_of, neighborly_texts, parted_text_of,
+  pieces, separators, short_keys, text_of,
 }
 
 data Format { storage: Storage, escape: Char, joiner: Char, capital: Char? }
@@ -224,10 +224,6 @@ fn check_paths(storage: Storage, keys: [List<u8>]) {
   }
 }
 
-fn short_keys(parts: [Text], count: Int) -> List<List<u8>> {
-  all_texts(parts, count).map(text => copy text.bytes)
-}
-
 test "any key has the path that it always had" (sketch: Sketch, words: List<Word>) {
   check_paths(sketch.storage(), words.map(word => text_of(word).into_bytes()))
 }
@@ -269,7 +265,7 @@ test "so do all short names around a reserved one" {
 
 test "so do all short runs of characters that join or swap" {
   storage = Storage { case: each(:sensitive, :ignored), non_ascii: each(NonAscii.all) }
-  check_paths(storage, neighborly_texts(4).map(text => copy text.bytes))
+  check_paths(storage, as_keys(neighborly_texts(4)))
 }
 
 test "so do longer ones, on any storage" (sketch: Sketch, words: List<Word>) {

@@ -2,8 +2,8 @@
 import keynames { Case, Codec, Entry, NonAscii, Storage }
 import ./judge { Drive }
 import ./samples {
-  Sketch, Word, all_texts, cramped, cramped_db, joining_characters, neighborly_text_of,
-  neighborly_texts, parted_text_of, pieces, text_of,
+  Sketch, Word, all_texts, as_keys, cramped, cramped_db, joining_characters, neighborly_text_of,
+  neighborly_texts, parted_text_of, pieces, short_keys, text_of,
 }
 
 // Stores all the keys side by side, and reads each one back.
@@ -32,19 +32,19 @@ test "so can all the prefixes of a key" (sketch: Sketch, word: Word) {
 
 test "so can all short keys at once" {
   storage = Storage { ..cramped, case: each(Case.all), max_name_bytes: each(3, 4, 6) }
-  check_keys(storage, all_texts(pieces, 3).map(text => copy text.bytes))
+  check_keys(storage, short_keys(pieces, 3))
 }
 
 test "so can all short runs of letters and accents" {
   storage = Storage { case: each(Case.all), non_ascii: each(NonAscii.all) }
   parts: List<Text> = ["e", "E", "é", "É", "=", "\u{301}", "\u{305}", "\u{316}", "\u{338}"]
-  check_keys(storage, all_texts(parts, 4).map(text => copy text.bytes))
+  check_keys(storage, short_keys(parts, 4))
 }
 
 test "so can all short runs of characters that join or swap, wherever they're cut" {
   non_ascii: NonAscii = each(:normalization_ignored, :decomposed)
   storage = Storage { non_ascii, max_name_bytes: each(5, 8, 255) }
-  check_keys(storage, neighborly_texts(4).map(text => copy text.bytes))
+  check_keys(storage, as_keys(neighborly_texts(4)))
 }
 
 test "so can longer ones" (sketch: Sketch, words: List<Word>) {
@@ -99,7 +99,7 @@ test "so can all short trees at once, whichever marks a storage ends up with" {
   forbidden = each("", "%", "%=_-!@,#$&;")
   storage = Storage { ..cramped, forbidden, separator: '/', max_name_bytes: each(3, 4, 6) }
   parts: List<Text> = ["a", "Z", ".", "%", "+", "nul", "\u{305}", "/"]
-  check_keys(storage, all_texts(parts, 4).map(text => copy text.bytes))
+  check_keys(storage, short_keys(parts, 4))
 }
 
 test "so can any keys that get an extension" (sketch: Sketch, words: List<Word>) {
@@ -115,7 +115,7 @@ test "so can all short trees at once, whichever marks are in their extension" {
 
   storage = Storage { ..cramped, forbidden, extension, separator: '/', max_name_bytes: each(4, 6) }
   parts: List<Text> = ["a", "Z", ".", extension, "+", "nul", "\u{305}", "/"]
-  check_keys(storage, all_texts(parts, 4).map(text => copy text.bytes))
+  check_keys(storage, short_keys(parts, 4))
 }
 
 // The ticket's rule, which only gives way to rule 2.

@@ -1,5 +1,5 @@
 // Keys and descriptions for the other tests to try.
-import keynames { Case, NonAscii, Storage }
+import keynames { Case, NonAscii, Storage, portable }
 import unicode
 
 pub fn all_characters() -> List<Char> {
@@ -158,6 +158,15 @@ pub fn all_texts(parts: [Text], count: Int) -> List<Text> {
 
   texts
 }
+
+pub fn as_keys(texts: [Text]) -> List<List<u8>> { texts.map(text => copy text.bytes) }
+
+pub fn short_keys(parts: [Text], count: Int) -> List<List<u8>> { as_keys(all_texts(parts, count)) }
+
+pub const tree = Storage { ..portable, separator: '/' }
+pub const narrow_tree = Storage { separator: '/', max_name_bytes: 8 }
+pub const json = Storage { ..portable, extension: ".json" }
+pub const json_tree = Storage { ..json, separator: '/' }
 
 pub const cramped = Storage {
   forbidden: ":",

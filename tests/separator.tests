@@ -1,14 +1,7 @@
 // How a key is split into folders and a file.
 import keynames { Codec, Storage, linux, portable }
-
-const tree = Storage { ..portable, separator: '/' }
-const narrow = Storage { separator: '/', max_name_bytes: 8 }
-
-fn expect_path(storage: Storage, key: Str, path: Str) {
-  codec = Codec.new(storage)
-  expect codec.encode(key) == path
-  expect codec.decode_text(path) == key
-}
+import ./helpers { expect_path }
+import ./samples { narrow_tree, tree }
 
 test "each part is spelled as a whole key would be" {
   expect_path(tree, "photos/2026/beach.jpg", "photos/2026/beach.jpg")
@@ -43,16 +36,16 @@ test "a name is judged with its mark on, and an escaped dot is no dot" {
   expect_path(tree, "../x.txt", "+.%2e%/x.txt")
   expect_path(Storage { ..linux, separator: '/' }, "../x.txt", "..%/x.txt")
   expect_path(Storage { ..linux, separator: '/' }, "a/..", "a/+..")
-  expect_path(Storage { ..narrow, reserved_names: ["a%"] }, "a/a", "a/+a%")
+  expect_path(Storage { ..narrow_tree, reserved_names: ["a%"] }, "a/a", "a/+a%")
 }
 
 test "the mark counts toward the limit, and goes by the dots in a part's last name" {
-  expect_path(narrow, "abcdefg", "abcdefg%")
-  expect_path(narrow, "abcdefgh", "abcdefg+/h%")
-  expect_path(narrow, "abcdefgh/x.y", "abcdefgh/x.y")
-  expect_path(narrow, "a.cdefgh/x.y", "a.cdefg+/h/x.y")
-  expect_path(narrow, "a.cdefghij", "a.cdefg+/hij%")
-  expect_path(Storage { ..narrow, forbidden_first: "-" }, "-bcdefg", "+-bcdef+/g%")
+  expect_path(narrow_tree, "abcdefg", "abcdefg%")
+  expect_path(narrow_tree, "abcdefgh", "abcdefg+/h%")
+  expect_path(narrow_tree, "abcdefgh/x.y", "abcdefgh/x.y")
+  expect_path(narrow_tree, "a.cdefgh/x.y", "a.cdefg+/h/x.y")
+  expect_path(narrow_tree, "a.cdefghij", "a.cdefg+/hij%")
+  expect_path(Storage { ..narrow_tree, forbidden_first: "-" }, "-bcdefg", "+-bcdef+/g%")
 }
 
 test "a slash that isn't the separator is escaped" {

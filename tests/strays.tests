@@ -1,6 +1,7 @@
 // A stray may be a key's own file under another spelling, so it isn't safe to delete.
 import keynames { Codec, Storage, portable }
 import unicode
+import ./samples { tree }
 
 const readme: Str = embed "../README.md"
 
@@ -9,10 +10,10 @@ test "a key's file is a stray once it's listed in NFD or with a capital" {
   expect codec.decode_text("caf\u{e9}") == "caf\u{e9}"
   expect codec.decode("cafe\u{301}") is none
 
-  tree = Codec.new(Storage { ..portable, separator: '/' })
-  expect tree.encode("photos/a.jpg") == "photos/a.jpg"
-  expect tree.decode("Photos/a.jpg") is none
-  expect tree.folder_kind("Photos") is :foreign
+  split = Codec.new(tree)
+  expect split.encode("photos/a.jpg") == "photos/a.jpg"
+  expect split.decode("Photos/a.jpg") is none
+  expect split.folder_kind("Photos") is :foreign
 }
 
 test "in another case or form, it's a stray and never another key" (parts: List<Text>, cut: u8) {

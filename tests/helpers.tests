@@ -1,0 +1,11 @@
+// Checks that several of the other files make.
+import keynames { Codec, Storage }
+
+// The key has this path, and the path gives the key back.
+pub fn expect_path(storage: Storage, key: Str, path: Str) {
+  codec = Codec.new(storage)
+  expect codec.encode(key) == path
+  expect codec.decode_text(path) == key
+}
+
+pub fn expect_kept(storage: Storage, key: Str) { expect_path(storage, key, key) }
