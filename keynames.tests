@@ -88,7 +88,7 @@ test "one or two capitals take a mark each" {
   expect codec.encode("x^2") == "x%5e2"
 }
 
-test "more capitals are locked, and the lock runs over what isn't a letter" {
+test "three or more capitals are locked, and the lock runs over what isn't a letter" {
   codec = Codec.new(Storage { case: :ignored })
   expect codec.encode("FAQ") == "^^faq"
   expect codec.encode("README.md") == "^^readme^.md"

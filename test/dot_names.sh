@@ -25,7 +25,7 @@ test "the key .git gets a name that git doesn't skip" {
   expect Codec.new(windows_no_dot).encode("$mft") == "+$mft"
 }
 
-test "each forbids a dot in front, and is otherwise what it was made from" {
+test "each description forbids a dot in front, and is otherwise what it was made from" {
   (made, base) = each((linux_no_dot, keynames.linux), (windows_no_dot, keynames.windows))
   expect Set.of(made.forbidden_first.char_list()) == Set.of("{base.forbidden_first}.".char_list())
   expect Storage { ..made, forbidden_first: base.forbidden_first } == base

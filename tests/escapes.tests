@@ -26,7 +26,7 @@ table Reason         | words: Str {
   too_wide           | "wouldn't fit in a name between two marks"
 }
 
-test "README.md or NOTES.md gives each reason" {
+test "README.md or NOTES.md gives each reason for an escape" {
   words = each(Reason.all).words
   expect readme.contains(words) or notes.contains(words)
 }
@@ -101,7 +101,7 @@ fn is_visible(c: Char) -> Bool {
   unicode.is_printable(c) and not unicode.is_default_ignorable(c)
 }
 
-test "a visible character is escaped if one of those reasons applies, and only then" {
+test "a visible character is escaped if a written reason applies, and only then" {
   set_time_limit(120s)
   sample = each(descriptions)
   is_last = each(false, true)
@@ -128,6 +128,6 @@ test "Cherokee is escaped where case is ignored" {
   for key in ["ᏣᎳᎩ", "ꮳꮃꭹ", "ЖУК"] { expect Codec.new(linux).encode(key) == key }
 }
 
-test "so are Turkish ı and İ, and Greek ς" {
+test "Turkish ı and İ and Greek ς are escaped where case is ignored" {
   expect Codec.new(each(portable, macos, windows, Storage {})).encode("ıİς") == "%c4%b1%c4%b0%cf%82"
 }

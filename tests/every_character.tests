@@ -59,7 +59,7 @@ test "no two marks are written in an order that normalization would change" {
   }
 }
 
-test "folding a written character's parts doesn't change them either" {
+test "folding doesn't change a written character's decomposed form" {
   for c in written_characters(Storage { case: :ignored, non_ascii: :normalization_ignored }) {
     expect unicode.fold_full(unicode.nfd("{c}")) == unicode.nfd("{c}")
   }
@@ -106,7 +106,7 @@ fn signs_that_join() -> List<Char> {
 }
 
 // Nothing joins a Chinese character, and they're most of the rest, so one in a hundred is enough.
-test "a character is escaped after just those that it would join" {
+test "a character is escaped after just the characters that it would join" {
   set_time_limit(120s)
   codec = Codec.new(Storage { case: :sensitive })
   signs = signs_that_join()
@@ -117,7 +117,7 @@ test "a character is escaped after just those that it would join" {
 }
 
 // Hangul has some 11,000 pairs that all join by one formula, so it's left to plain_format.tests.
-test "it's kept if a mark between them keeps them apart, and only then" {
+test "a joining character is kept just if a mark keeps it apart from its base" {
   set_time_limit(120s)
   codec = Codec.new(Storage { case: :sensitive })
   kept = kept_alone(codec).filter(c => unicode.script(c) is not :han | :hangul)

@@ -11,7 +11,7 @@ test "the extension is added, even if the key already ends that way" {
   expect_path(Storage { ..linux, extension: ".mp3" }, "Song", "Song.mp3")
 }
 
-test "the key is spelled as it is without one" {
+test "a key is spelled the same with an extension as without one" {
   expect_path(json, "ReadMe", "^read^me.json")
   expect_path(json, "DRAFT", "^^draft.json")
   expect_path(json, "a.", "a%2e.json")
@@ -42,7 +42,7 @@ test "with a separator, a file gets the extension and no mark" {
   expect Codec.new(json_tree).decode(each("a%", "a%.json", "a.json/b.json")) is none
 }
 
-test "folders don't get it" {
+test "folders don't get the extension" {
   codec = Codec.new(json_tree)
   expect codec.folder_of("v1.2/") == "v1.2%"
   expect codec.folder_kind("v1.2%") == :prefix(copy "v1.2/".bytes)
@@ -68,7 +68,7 @@ test "a name that the extension would make reserved gets a joiner in front" {
   expect Codec.new(db).decode(each("thumbs.db", "+users.db")) is none
 }
 
-test "a name that it would make too long becomes a piece" {
+test "a name that the extension would make too long becomes a piece" {
   expect_path(json, "a".repeat(250), "a".repeat(250) + ".json")
   expect_path(json, "a".repeat(251), "a".repeat(251) + "+/+.json")
   expect_path(json, "a".repeat(254), "a".repeat(254) + "+/+.json")
@@ -79,7 +79,7 @@ test "a name that it would make too long becomes a piece" {
   expect_path(Storage { ..json, max_name_bytes: 6 }, "abc東", "abc+/東+/+.json")
 }
 
-test "joiners count toward the limit, and a name that's already cut stays so" {
+test "with an extension, joiners count toward the limit, and a name that's already cut stays so" {
   short_db = Storage { ..portable, extension: ".db", max_name_bytes: 9 }
   expect_path(short_db, "thumbs", "thumbs+/+.db")
   expect_path(short_db, "-bcde", "+-bcde.db")
@@ -109,7 +109,7 @@ test "an extension that the storage forbids is refused" {
   expect_path(Storage { ..capitals, forbidden: "s" }, "a", "A.JSON")
 }
 
-test "so is one that leaves no room for a name" {
+test "an extension that leaves no room for a name is refused" {
   expect Codec.new(Storage { ..json, max_name_bytes: each(3, 4, 5) }) fails :extension_too_long
   expect_path(Storage { ..json, max_name_bytes: 6 }, "a", "a.json")
   expect_path(Storage { ..json, max_name_bytes: 6 }, "", "+.json")
@@ -118,7 +118,7 @@ test "so is one that leaves no room for a name" {
 // With these forbidden, z is the next spare mark.
 const punctuation = "=_-!@,#$&;"
 
-test "so is one that ends with a letter that ends folders" {
+test "an extension that ends with a letter that ends folders is refused" {
   // The file of `abc` would be the first piece of `abc.ghij`.
   z_joins = Storage { forbidden: "+{punctuation}", max_name_bytes: 6 }
   expect_path(z_joins, "abc.ghij", "abc.gz/hij")
@@ -139,7 +139,7 @@ test "so is one that ends with a letter that ends folders" {
   expect Codec.new(Storage { ..z_escapes, extension: ".gz" }) fails :extension_ends_with_mark('z')
 }
 
-test "any other mark in an extension is just a letter" {
+test "a mark in an extension is just a letter, if it can't make a file end as a folder does" {
   expect_path(Storage { forbidden: "+{punctuation}", extension: ".zip" }, "", "z.zip")
   expect_path(Storage { forbidden: "%{punctuation}", extension: ".gz" }, "/", "z2f.gz")
   expect_path(Storage { forbidden: "^{punctuation}", extension: ".gz" }, "A", "za.gz")
@@ -155,7 +155,7 @@ test "without an extension, a key's ending is its own" {
   expect_path(portable, "user42.json", "user42.json")
 }
 
-test "a million separators, or a million pieces, still take time in proportion" {
+test "with an extension, a million separators or pieces are encoded and decoded in good time" {
   set_time_limit(120s)
   expect_path(json_tree, "/".repeat(1_000_000), "+/".repeat(1_000_000) + "+.json")
 

@@ -17,7 +17,7 @@ test "a prefix that ends with the separator has a folder, which gives it back" {
   expect_folder(Storage { ..portable, separator: ':' }, "user:a/b:", "user/a%2fb")
 }
 
-test "no other prefix has one" {
+test "a prefix that doesn't end with the separator has no folder" {
   expect Codec.new(tree).folder_of(each("photos", "", "photos/20")) is none
   expect Codec.new(Storage { separator: 'x' }).folder_of(each("a/", "aX")) is none
   expect Codec.new(portable).folder_of(each("a/", "")) is none
@@ -51,14 +51,14 @@ test "a prefix's folder holds just its keys, under their own paths" (sketch: Ske
   check_prefixes(storage, words.map(word => parted_text_of(storage, word)))
 }
 
-test "so it does with an extension" (sketch: Sketch, words: Words) {
+test "with an extension, a prefix's folder holds just its keys" (sketch: Sketch, words: Words) {
   storage = sketch.extended()
   check_prefixes(storage, words.map(word => parted_text_of(storage, word)))
 }
 
 type Words = List<Word> where it.size <= 20
 
-test "so does that of each short prefix, among keys that look alike" {
+test "each short prefix's folder holds just its keys, among keys that look alike" {
   storage = Storage { ..cramped, separator: '/', case: each(Case.all), max_name_bytes: each(3, 5) }
   check_prefixes(storage, all_texts(["e", "E", "é", "\u{301}", ".", "/"], 4))
 }
@@ -111,7 +111,9 @@ test "no folder in a key's path is foreign" (sketch: Sketch, words: Words) {
   }
 }
 
-// The ticket's three answers, word for word. `prefixes` has each prefix under its folder's path.
+// A folder is a prefix's if `folder_of` gives that path. Otherwise it's a piece if its name has two
+// bytes or more and ends with a joiner, and it's in the top or in a folder that isn't foreign. Any
+// other is foreign. `prefixes` has each prefix under its folder's path.
 fn plain_kind(prefixes: Map<Text, Text>, path: Str) -> FolderKind {
   if prefixes.get(path) is some(prefix) { return :prefix(copy prefix.bytes) }
   (parent, inner) = path.cut_last('/')
@@ -120,7 +122,7 @@ fn plain_kind(prefixes: Map<Text, Text>, path: Str) -> FolderKind {
   if inner is none or plain_kind(prefixes, parent) is not :foreign { :piece } else { :foreign }
 }
 
-test "each short path is given the answer that the ticket describes" {
+test "each short path is a prefix's folder, a piece or foreign, as the plain rule says" {
   codec = Codec.new(Storage { separator: each(some('/'), none), max_name_bytes: 3 })
   var prefixes = Map<Text, Text>()
   for prefix in all_texts(["x", ".", "/"], 7) {

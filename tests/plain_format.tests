@@ -228,13 +228,13 @@ test "any key has the path that it always had" (sketch: Sketch, words: List<Word
   check_paths(sketch.storage(), words.map(word => text_of(word).into_bytes()))
 }
 
-test "so do keys that are cut inside a character" (sketch: Sketch, word: Word) {
+test "a key that's cut inside a character keeps its path" (sketch: Sketch, word: Word) {
   key = text_of(word).into_bytes()
   check_paths(sketch.storage(), List.filled_by(key.size + 1, size => copy key[..size]))
   check_paths(sketch.storage(), List.filled_by(key.size + 1, start => copy key[start..]))
 }
 
-test "so does each byte, at the start, in the middle and at the end of a key" {
+test "each byte keeps its spelling, at the start, in the middle and at the end of a key" {
   storage = each(keynames.linux, keynames.macos, keynames.windows, keynames.portable)
   for code in 0..256 {
     byte = u8(code)
@@ -242,7 +242,7 @@ test "so does each byte, at the start, in the middle and at the end of a key" {
   }
 }
 
-test "so do all short keys, on every kind of storage" {
+test "all short keys keep their paths, on every kind of storage" {
   storage = Storage {
     ..cramped,
     case: each(Case.all),
@@ -253,50 +253,50 @@ test "so do all short keys, on every kind of storage" {
   check_paths(storage, short_keys(pieces, 2))
 }
 
-test "so do all short runs of capitals" {
+test "all short runs of capitals keep their paths" {
   storage = Storage { case: each(Case.all), forbidden: each("", "n", "N") }
   check_paths(storage, short_keys(["a", "A", "N", "1", "/"], 5))
 }
 
-test "so do all short names around a reserved one" {
+test "all short names around a reserved one keep their paths" {
   storage = Storage { ..cramped, max_name_bytes: each(3..9) }
   check_paths(storage, short_keys(["nul", "a", " ", ".", "-", "é"], 4))
 }
 
-test "so do all short runs of characters that join or swap" {
+test "all short runs of characters that join or swap keep their paths" {
   storage = Storage { case: each(:sensitive, :ignored), non_ascii: each(NonAscii.all) }
   check_paths(storage, as_keys(neighborly_texts(4)))
 }
 
-test "so do longer ones, on any storage" (sketch: Sketch, words: List<Word>) {
+test "long runs that join or swap keep their paths" (sketch: Sketch, words: List<Word>) {
   keys = words.map(word => neighborly_text_of(word).into_bytes())
   check_paths(sketch.storage(), keys)
   check_paths(Storage { non_ascii: sketch.non_ascii }, keys)
 }
 
-test "so does any key that's split at a separator" (sketch: Sketch, words: List<Word>) {
+test "any key that's split at a separator keeps its path" (sketch: Sketch, words: List<Word>) {
   storage = sketch.separated()
   check_paths(storage, words.map(word => parted_text_of(storage, word).into_bytes()))
   check_paths(storage, words.map(word => text_of(word).into_bytes()))
 }
 
-test "so do all short keys, with each kind of separator" {
+test "all short keys keep their paths, with each kind of separator" {
   storage = Storage { ..cramped, separator: each(separators), max_name_bytes: each(3, 4, 255) }
   check_paths(storage, short_keys(pieces, 2))
 }
 
-test "so do all short parts around a dot or a reserved name" {
+test "all short parts around a dot or a reserved name keep their paths" {
   storage = Storage { ..cramped, separator: '/', max_name_bytes: each(3..9) }
   check_paths(storage, short_keys(["nul", "a", "AA", ".", "-", "é", "/"], 4))
 }
 
-test "so does any key that gets an extension" (sketch: Sketch, words: List<Word>) {
+test "any key that gets an extension keeps its path" (sketch: Sketch, words: List<Word>) {
   storage = sketch.extended()
   check_paths(storage, words.map(word => parted_text_of(storage, word).into_bytes()))
   check_paths(storage, words.map(word => text_of(word.first_items(2)).into_bytes()))
 }
 
-test "so do all short names that an extension makes reserved or too long" {
+test "all short names that an extension makes reserved or too long keep their paths" {
   storage = Storage { ..cramped_db, separator: each(some('/'), none), max_name_bytes: each(4..10) }
   check_paths(storage, short_keys(["nul", "a", "AA", ".", "-", "é", "🗼", "/"], 4))
 }

@@ -21,40 +21,40 @@ test "any keys can be stored together and read back" (sketch: Sketch, words: Lis
   check_keys(sketch.storage(), words.map(word => text_of(word).into_bytes()))
 }
 
-test "so can any bytes" (sketch: Sketch, keys: List<List<u8>>) {
+test "keys of any bytes can be stored together" (sketch: Sketch, keys: List<List<u8>>) {
   check_keys(sketch.storage(), keys)
 }
 
-test "so can all the prefixes of a key" (sketch: Sketch, word: Word) {
+test "all the prefixes of a key can be stored together" (sketch: Sketch, word: Word) {
   key = text_of(word).into_bytes()
   check_keys(sketch.storage(), List.filled_by(key.size + 1, size => copy key[..size]))
 }
 
-test "so can all short keys at once" {
+test "all short keys can be stored together" {
   storage = Storage { ..cramped, case: each(Case.all), max_name_bytes: each(3, 4, 6) }
   check_keys(storage, short_keys(pieces, 3))
 }
 
-test "so can all short runs of letters and accents" {
+test "all short runs of letters and accents can be stored together" {
   storage = Storage { case: each(Case.all), non_ascii: each(NonAscii.all) }
   parts: List<Text> = ["e", "E", "é", "É", "=", "\u{301}", "\u{305}", "\u{316}", "\u{338}"]
   check_keys(storage, short_keys(parts, 4))
 }
 
-test "so can all short runs of characters that join or swap, wherever they're cut" {
+test "all short runs of characters that join or swap can be stored together, wherever they're cut" {
   non_ascii: NonAscii = each(:normalization_ignored, :decomposed)
   storage = Storage { non_ascii, max_name_bytes: each(5, 8, 255) }
   check_keys(storage, as_keys(neighborly_texts(4)))
 }
 
-test "so can longer ones" (sketch: Sketch, words: List<Word>) {
+test "long runs that join or swap can be stored together" (sketch: Sketch, words: List<Word>) {
   keys = words.map(word => neighborly_text_of(word).into_bytes())
   check_keys(sketch.storage(), keys)
   check_keys(Storage { non_ascii: sketch.non_ascii }, keys)
 }
 
 // Each one is put after a joiner, a capital mark and each hex digit.
-test "so can any character that joins, whichever marks a storage ends up with" {
+test "any character that joins can be stored, whichever marks a storage ends up with" {
   joining = joining_characters()
   var keys = List<List<u8>>()
   for c in joining {
@@ -71,20 +71,20 @@ test "so can any character that joins, whichever marks a storage ends up with" {
   }
 }
 
-test "so can any keys that are split at a separator" (sketch: Sketch, words: List<Word>) {
+test "keys split at a separator can be stored together" (sketch: Sketch, words: List<Word>) {
   storage = sketch.separated()
   check_keys(storage, words.map(word => parted_text_of(storage, word).into_bytes()))
   check_keys(storage, words.map(word => neighborly_text_of(word).into_bytes()))
 }
 
-test "so can all the prefixes of such a key" (sketch: Sketch, word: Word) {
+test "all the prefixes of a split key can be stored together" (sketch: Sketch, word: Word) {
   storage = sketch.separated()
   key = parted_text_of(storage, word).into_bytes()
   check_keys(storage, List.filled_by(key.size + 1, size => copy key[..size]))
 }
 
 // The drive keeps the whole path of each folder, so these keys are short.
-test "so can any bytes, with any separator" (sketch: Sketch, separator: Ascii, parts: List<Word>) {
+test "any separator can split any bytes" (sketch: Sketch, separator: Ascii, parts: List<Word>) {
   storage = Storage { ..sketch.storage(), separator: Char(separator) }
   var keys = List<List<u8>>()
   for at, part in parts {
@@ -95,20 +95,20 @@ test "so can any bytes, with any separator" (sketch: Sketch, separator: Ascii, p
   check_keys(storage, keys)
 }
 
-test "so can all short trees at once, whichever marks a storage ends up with" {
+test "all short trees can be stored together, whichever marks a storage ends up with" {
   forbidden = each("", "%", "%=_-!@,#$&;")
   storage = Storage { ..cramped, forbidden, separator: '/', max_name_bytes: each(3, 4, 6) }
   parts: List<Text> = ["a", "Z", ".", "%", "+", "nul", "\u{305}", "/"]
   check_keys(storage, short_keys(parts, 4))
 }
 
-test "so can any keys that get an extension" (sketch: Sketch, words: List<Word>) {
+test "keys that get an extension can be stored together" (sketch: Sketch, words: List<Word>) {
   storage = sketch.extended()
   check_keys(storage, words.map(word => parted_text_of(storage, word).into_bytes()))
   check_keys(storage, words.map(word => text_of(word.first_items(2)).into_bytes()))
 }
 
-test "so can all short trees at once, whichever marks are in their extension" {
+test "all short trees can be stored together, whichever marks are in their extension" {
   // The marks are the usual ones, or z stands in for one of them.
   (forbidden, extension) =
     each(("", ".z"), ("%=_-!@,#$&;", ".za"), ("+=_-!@,#$&;", ".za"), ("^=_-!@,#$&;", ".z"))
@@ -118,7 +118,8 @@ test "so can all short trees at once, whichever marks are in their extension" {
   check_keys(storage, short_keys(parts, 4))
 }
 
-// The ticket's rule, which only gives way to rule 2.
+// A key's path is its prefix's folder, its last part's own path and the extension, unless that
+// would break rule 2. The folders get the same answers as they do without an extension.
 fn check_extension_is_added(storage: Storage, keys: [Text]) {
   codec = Codec.new(storage)
   bare = Codec.new(Storage { ..storage, extension: none })
@@ -153,7 +154,7 @@ test "an extension changes nothing else in a path, unless that would be illegal"
   check_extension_is_added(storage, all_texts(["nul", "a", "AA", ".", "-", "é", "/"], 3))
 }
 
-test "nor does it on any storage" (sketch: Sketch, word: Word) {
+test "on any storage, an extension changes a path only as it must" (sketch: Sketch, word: Word) {
   storage = sketch.extended()
   keys = List.filled_by(6, size => parted_text_of(storage, word.first_items(size)))
   check_extension_is_added(storage, keys)
@@ -208,7 +209,7 @@ test "with a separator, a short path is accepted just if it's some key's" {
   }
 }
 
-test "so is one with an extension" {
+test "with an extension, a short path is accepted just if it's some key's" {
   codec =
     Codec.new(Storage { separator: each(some('/'), none), max_name_bytes: 4, extension: ".x" })
   paths = Set.of(all_texts(["x", ".", "/"], 6).map(key => codec.encode(key)))

@@ -28,7 +28,7 @@ test "a part may be empty" {
   expect_path(tree, "https://example.com/a?b", "https%3a/+/example.com%/a%3fb%")
 }
 
-test "a name is judged with its mark on, and an escaped dot is no dot" {
+test "a name is judged with its end mark on, and an escaped dot is no dot" {
   expect_path(tree, "nul/nul.txt", "+nul/+nul.txt")
   expect_path(tree, "nul", "nul%")
   expect_path(tree, ".git/config", "+.git%/config%")
@@ -39,7 +39,7 @@ test "a name is judged with its mark on, and an escaped dot is no dot" {
   expect_path(Storage { ..narrow_tree, reserved_names: ["a%"] }, "a/a", "a/+a%")
 }
 
-test "the mark counts toward the limit, and goes by the dots in a part's last name" {
+test "the end mark counts toward the limit, and goes by the dots in a part's last name" {
   expect_path(narrow_tree, "abcdefg", "abcdefg%")
   expect_path(narrow_tree, "abcdefgh", "abcdefg+/h%")
   expect_path(narrow_tree, "abcdefgh/x.y", "abcdefgh/x.y")
@@ -80,7 +80,7 @@ test "a million separators are encoded and decoded in good time" {
   expect codec.decode_text(path) == key
 }
 
-test "so is a part of a million pieces" {
+test "a part of a million pieces is encoded and decoded in good time" {
   set_time_limit(120s)
   codec = Codec.new(Storage { separator: '/', max_name_bytes: 3 })
   key = "aa".repeat(1_000_000) + "b."

@@ -16,7 +16,7 @@ test "a key's file is a stray once it's listed in NFD or with a capital" {
   expect split.folder_kind("Photos") is :foreign
 }
 
-test "in another case or form, it's a stray and never another key" (parts: List<Text>, cut: u8) {
+test "a recased or decomposed path is a stray, never another key" (parts: List<Text>, cut: u8) {
   codec = Codec.new(Storage { ..portable, separator: each(none, '/') })
   path = codec.encode((parts + ["caf\u{e9}.txt"]).join("/"))
   start = path.first_bytes(cut)
@@ -25,7 +25,7 @@ test "in another case or form, it's a stray and never another key" (parts: List<
   expect (codec.decode(listed) is none) == (listed != path)
 }
 
-test "README.md warns of that where it first explains strays" {
+test "README.md warns against deleting strays where it first explains them" {
   (introduction, _) = readme.cut_text("\n## ")
   expect introduction.contains("may be a key's file under another spelling")
   expect introduction.contains("Report strays or set them aside")

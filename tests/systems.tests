@@ -93,7 +93,7 @@ test "no key gets a special name, whatever follows it" {
   }
 }
 
-test "nor does a folder, or a file inside one" {
+test "no piece of a long key gets a special name, and nor does the file inside it" {
   for before in [0, 253, 254, 255] {
     for after in ["", ".{"x".repeat(300)}"] {
       check_keys(special_names().map(name => "x".repeat(before) + name + after))
@@ -101,14 +101,14 @@ test "nor does a folder, or a file inside one" {
   }
 }
 
-test "nor does a part of a key that has a separator" {
+test "no part of a key that has a separator gets a special name" {
   for ending in all_texts([".", " ", "txt"], 2) {
     names = (special_names() + ["", ".", "x".repeat(254)]).map(name => name + ending)
     check_keys(names + names.map(name => "{name}/{name}"), separator: '/')
   }
 }
 
-test "nor does a file that gets an extension, however long its key is" {
+test "no file gets a special name from its extension, however long its key is" {
   separator = each(some('/'), none)
   extension = each(".db", ".ini", ".bin")
   stems = special_names().map(name => Text(name.cut_last('.').0))
@@ -129,6 +129,6 @@ test "keys that differ only in case or normal form are kept apart" {
   check_keys(all_texts(["e", "E", "é", "É", "\u{301}", "s", "ß", "ſ", "k", "\u{212a}"], 3))
 }
 
-test "any keys can be stored together" (words: List<Word>, texts: List<Text>) {
+test "any keys can be stored together on each system" (words: List<Word>, texts: List<Text>) {
   check_keys(words.map(word => text_of(word)) + texts)
 }
