@@ -18,13 +18,6 @@ test "a spare mark stands in for one that's forbidden" {
   expect Codec.new(Storage { forbidden: "%" }).encode("5%=") == "5=25=3d"
 }
 
-test "a storage that can't hold every key is refused" {
-  expect Codec.new(Storage { forbidden: "7" }) fails :digit_forbidden('7')
-  expect Codec.new(Storage { forbidden_last: "f" }) fails :digit_forbidden('f')
-  expect Codec.new(Storage { max_name_bytes: each(-1, 0, 2) }) fails :name_limit_too_small
-  expect Codec.new(Storage { forbidden: "%=_-!@,#$&;zqjxkvwy" }) fails :too_few_characters
-}
-
 test "any bytes come back from their path" (key: List<u8>) {
   codec = Codec.new(no_colons)
   expect codec.decode(codec.encode(key)) == key

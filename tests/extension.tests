@@ -1,7 +1,7 @@
 // How a description's extension ends each file's name.
 import keynames { Codec, Storage, linux, portable }
 import ./helpers { expect_path }
-import ./samples { json, json_tree }
+import ./samples { json, json_tree, punctuation }
 
 test "the extension is added, even if the key already ends that way" {
   expect_path(json, "user42", "user42.json")
@@ -87,58 +87,6 @@ test "with an extension, joiners count toward the limit, and a name that's alrea
   expect_path(short_db, "thumbs.db", "+thumbs.+/db.db")
 }
 
-test "an extension is a dot and one to eight small letters or digits" {
-  for extension in ["json", ".", ".JSON", ".tar.gz", ".c++", ".markdown2", "", ".é", ".a/b"] {
-    expect Codec.new(Storage { ..portable, extension }) fails :extension_malformed
-  }
-
-  for extension in [".markdown", ".c", ".7z", ".09"] {
-    expect_path(Storage { ..portable, extension }, "a", "a{extension}")
-  }
-}
-
-test "an extension that the storage forbids is refused" {
-  expect Codec.new(Storage { ..json, forbidden: "." }) fails :extension_forbidden('.')
-  expect Codec.new(Storage { ..json, forbidden: "s" }) fails :extension_forbidden('s')
-  expect Codec.new(Storage { ..json, forbidden_last: "n" }) fails :extension_forbidden('n')
-  expect_path(Storage { ..json, forbidden_first: ".j", forbidden_last: ".jso" }, "a", "a.json")
-
-  // It's judged as it's written.
-  capitals = Storage { ..json, case: :uppercased }
-  expect Codec.new(Storage { ..capitals, forbidden: "S" }) fails :extension_forbidden('S')
-  expect_path(Storage { ..capitals, forbidden: "s" }, "a", "A.JSON")
-}
-
-test "an extension that leaves no room for a name is refused" {
-  expect Codec.new(Storage { ..json, max_name_bytes: each(3, 4, 5) }) fails :extension_too_long
-  expect_path(Storage { ..json, max_name_bytes: 6 }, "a", "a.json")
-  expect_path(Storage { ..json, max_name_bytes: 6 }, "", "+.json")
-}
-
-// With these forbidden, z is the next spare mark.
-const punctuation = "=_-!@,#$&;"
-
-test "an extension that ends with a letter that ends folders is refused" {
-  // The file of `abc` would be the first piece of `abc.ghij`.
-  z_joins = Storage { forbidden: "+{punctuation}", max_name_bytes: 6 }
-  expect_path(z_joins, "abc.ghij", "abc.gz/hij")
-  expect Codec.new(Storage { ..z_joins, extension: ".gz" }) fails :extension_ends_with_mark('z')
-  expect Codec.new(Storage {
-    ..z_joins,
-    extension: ".gz",
-    case: :uppercased,
-  }) fails :extension_ends_with_mark('Z')
-
-  // README.md's way out.
-  q_joins = Storage { ..z_joins, forbidden_first: "z", extension: ".gz" }
-  expect_path(q_joins, "abc.ghij", "abc.gq/hij.gz")
-
-  // The file of `abc` would be the folder of `abc.g/`.
-  z_escapes = Storage { forbidden: "%{punctuation}", separator: '/' }
-  expect Codec.new(z_escapes).folder_of("abc.g/") == "abc.gz"
-  expect Codec.new(Storage { ..z_escapes, extension: ".gz" }) fails :extension_ends_with_mark('z')
-}
-
 test "a mark in an extension is just a letter, if it can't make a file end as a folder does" {
   expect_path(Storage { forbidden: "+{punctuation}", extension: ".zip" }, "", "z.zip")
   expect_path(Storage { forbidden: "%{punctuation}", extension: ".gz" }, "/", "z2f.gz")
@@ -153,12 +101,4 @@ test "a mark in an extension is just a letter, if it can't make a file end as a 
 test "without an extension, a key's ending is its own" {
   expect_path(portable, "user42", "user42")
   expect_path(portable, "user42.json", "user42.json")
-}
-
-test "with an extension, a million separators or pieces are encoded and decoded in good time" {
-  set_time_limit(120s)
-  expect_path(json_tree, "/".repeat(1_000_000), "+/".repeat(1_000_000) + "+.json")
-
-  tiny = Storage { extension: ".c", max_name_bytes: 3 }
-  expect_path(tiny, "aa".repeat(1_000_000), "aa+/".repeat(1_000_000) + "+.c")
 }

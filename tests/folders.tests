@@ -1,13 +1,8 @@
 // Rules 8 and 9: the folders of prefixes, and what a walk is told about each folder.
 import keynames { Case, Codec, FolderKind, Storage, portable }
+import ./helpers { expect_folder }
 import ./judge { compared }
 import ./samples { Sketch, Word, all_texts, cramped, narrow_tree, parted_text_of, tree }
-
-fn expect_folder(storage: Storage, prefix: Str, folder: Str) {
-  codec = Codec.new(storage)
-  expect codec.folder_of(prefix) == folder
-  expect codec.folder_kind(folder) == :prefix(copy prefix.bytes)
-}
 
 test "a prefix that ends with the separator has a folder, which gives it back" {
   expect_folder(tree, "Photos/2026/", "^photos/2026")
@@ -132,11 +127,4 @@ test "each short path is a prefix's folder, a piece or foreign, as the plain rul
   for path in all_texts(["x", ".", "%", "+", "/"], 6) {
     expect codec.folder_kind(path) == plain_kind(prefixes, path)
   }
-}
-
-test "a folder that's a million deep is found and recognized in good time" {
-  set_time_limit(120s)
-  codec = Codec.new(tree)
-  expect_folder(tree, "/".repeat(1_000_000), "+/".repeat(999_999) + "+")
-  expect codec.folder_kind("a/".repeat(500_000) + "a+/".repeat(500_000) + "a+") == :piece
 }

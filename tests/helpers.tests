@@ -9,3 +9,10 @@ pub fn expect_path(storage: Storage, key: Str, path: Str) {
 }
 
 pub fn expect_kept(storage: Storage, key: Str) { expect_path(storage, key, key) }
+
+// The prefix has this folder, and the folder gives the prefix back.
+pub fn expect_folder(storage: Storage, prefix: Str, folder: Str) {
+  codec = Codec.new(storage)
+  expect codec.folder_of(prefix) == folder
+  expect codec.folder_kind(folder) == :prefix(copy prefix.bytes)
+}

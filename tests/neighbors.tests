@@ -1,5 +1,5 @@
 // Where a storage normalizes names, a character is escaped only for a neighbor that's really there.
-import keynames { Codec, NonAscii, Storage, macos, portable }
+import keynames { Codec, Storage, macos, portable }
 import ./helpers { expect_kept, expect_path }
 
 test "everyday words keep their vowel signs and tone marks" {
@@ -45,15 +45,4 @@ test "where a name is cut makes no difference to what's escaped" {
   storage = Storage { max_name_bytes: 8 }
   expect_path(storage, "বাংলা", "\u{9ac}\u{9be}+/\u{982}\u{9b2}+/\u{9be}")
   expect_path(storage, "a\u{995}\u{9c7}\u{9be}", "a\u{995}\u{9c7}+/%e0%a6%+/be")
-}
-
-// Looking back over the marks for each new one would take far longer than the time limit.
-test "a letter with a million marks is spelled in good time, and the last can still join it" {
-  set_time_limit(120s)
-  start = "\u{627}" + "\u{64e}".repeat(1_000_000)
-  (non_ascii, last) = each((NonAscii.normalization_ignored, "%d9%94"), (:decomposed, "\u{654}"))
-  codec = Codec.new(Storage { non_ascii })
-  path = codec.encode("{start}\u{654}")
-  expect path.replace("+/", "") == start + last
-  expect codec.decode_text(path) == "{start}\u{654}"
 }

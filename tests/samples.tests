@@ -163,6 +163,9 @@ pub fn as_keys(texts: [Text]) -> List<List<u8>> { texts.map(text => copy text.by
 
 pub fn short_keys(parts: [Text], count: Int) -> List<List<u8>> { as_keys(all_texts(parts, count)) }
 
+// With these forbidden, z is the next spare mark.
+pub const punctuation = "=_-!@,#$&;"
+
 pub const tree = Storage { ..portable, separator: '/' }
 pub const narrow_tree = Storage { separator: '/', max_name_bytes: 8 }
 pub const json = Storage { ..portable, extension: ".json" }

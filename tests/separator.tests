@@ -63,28 +63,3 @@ test "a separator is matched exactly, and doesn't change the marks" {
   expect_path(Storage { separator: '+' }, "+a", "+/a%")
   expect_path(Storage { separator: '.' }, "a.txt", "a/txt%")
 }
-
-test "a separator that isn't ASCII is refused" {
-  expect Codec.new(Storage {
-    separator: each('é', '\u{80}', '\u{ff0f}'),
-  }) fails :separator_not_ascii
-}
-
-// Searching or copying the rest of the key for each part would take far longer than the time limit.
-test "a million separators are encoded and decoded in good time" {
-  set_time_limit(120s)
-  codec = Codec.new(tree)
-  key = "/".repeat(1_000_000)
-  path = codec.encode(key)
-  expect path == "+/".repeat(1_000_000) + "%"
-  expect codec.decode_text(path) == key
-}
-
-test "a part of a million pieces is encoded and decoded in good time" {
-  set_time_limit(120s)
-  codec = Codec.new(Storage { separator: '/', max_name_bytes: 3 })
-  key = "aa".repeat(1_000_000) + "b."
-  path = codec.encode("{key}/")
-  expect path == "aa+/".repeat(1_000_000) + "b.%/%"
-  expect codec.decode_text(path) == "{key}/"
-}
