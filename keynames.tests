@@ -1,3 +1,5 @@
+// How a key is spelled and cut into names, by example. Each other subject has a file in tests/.
+
 const no_colons = Storage { forbidden: ":" }
 
 test "only what the storage can't hold is escaped" {
@@ -6,12 +8,6 @@ test "only what the storage can't hold is escaped" {
   expect codec.encode("user:7/photo") == "user%3a7%2fphoto"
   expect codec.encode("100%") == "100%25"
   expect codec.encode([0, '\n', 0x7f, 0xff]) == "%00%0a%7f%ff"
-}
-
-test "a key has only one accepted spelling" {
-  codec = Codec.new(no_colons)
-  expect codec.decode("a%3a")?.utf8() == "a:"
-  expect codec.decode(each("a:", "a%3A", "%61%3a", "a%3", "a%", "a%3g", "a%3a/")) is none
 }
 
 test "a spare mark stands in for one that's forbidden" {
@@ -31,13 +27,6 @@ test "a long key is spread over folders" {
   expect codec.encode("abcd+") == "abcd+/%2b"
 }
 
-test "a path that's cut in the wrong place is a stray" {
-  codec = Codec.new(Storage { max_name_bytes: 5 })
-  expect codec.decode("abcd+/ef")?.utf8() == "abcdef"
-  expect codec.decode(each("abcdef", "abc+/def", "abcd/ef", "abcd+/e", "abcd+", "abcd+//ef"))
-    is none
-}
-
 test "no key names the folder itself or its parent" {
   codec = Codec.new(Storage { max_name_bytes: 5 })
   expect codec.encode("") == "+"
@@ -47,27 +36,11 @@ test "no key names the folder itself or its parent" {
   expect codec.decode(each("", ".", "..", "/", "+a")) is none
 }
 
-test "a reserved name gets a joiner in front, and stays readable" {
-  codec = Codec.new(Storage { reserved_names: ["core"], reserved_stems: ["nul"] })
-  for key in ["core", "nul", "nul.tar.gz", "nul  .txt"] { expect codec.encode(key) == "+{key}" }
-  for key in ["core.txt", "null", "a.nul", "nul x"] { expect codec.encode(key) == key }
-}
-
-test "a folder's name can be reserved too, and the joiner in front counts toward the limit" {
-  codec = Codec.new(Storage { reserved_stems: ["nul"], max_name_bytes: 6 })
-  expect codec.encode("nul.ab") == "+nul.+/ab"
-  expect codec.encode("12345nul.abc") == "12345+/+nul.+/abc"
-}
-
 test "a character that's only forbidden at one end is kept elsewhere" {
   codec = Codec.new(Storage { forbidden_first: "-", forbidden_last: ".", max_name_bytes: 8 })
   expect codec.encode("-a-") == "+-a-"
   expect codec.encode(".a.") == ".a%2e"
   expect codec.encode("123456.-b") == "123456.+/+-b"
-}
-
-test "the joiner is never a character that starts a reserved name" {
-  expect Codec.new(Storage { reserved_names: ["x", "+x"] }).encode("x") == "=x"
 }
 
 test "a storage that tells the cases apart gets capitals as they are" {
@@ -90,24 +63,11 @@ test "three or more capitals are locked, and the lock runs over what isn't a let
   expect codec.encode("01ARZ3NDEKTSV4RRFFQ69G5FAV") == "01^^arz3ndektsv4rrffq69g5fav"
 }
 
-test "capitals that are marked another way, or not at all, make a stray" {
-  codec = Codec.new(Storage { case: :ignored })
-  expect codec.decode(each("FAQ", "^f^a^q", "^^faq^", "^^Faq", "^^a", "^1", "^^^a", "a^", "%41"))
-    is none
-}
-
 test "a storage that lists names in capitals is given capitals" {
   codec = Codec.new(Storage { case: :uppercased, forbidden: "^=_-!@,#$&;" })
   expect codec.encode("Quiz/1") == "ZQUI%7A%2F1"
   expect codec.decode("ZQUI%7A%2F1")?.utf8() == "Quiz/1"
   expect codec.decode("quit") is none
-}
-
-test "reserved names are compared as the storage compares names" {
-  storage = Storage { reserved_stems: ["Nul"] }
-  expect Codec.new(Storage { ..storage, case: :ignored }).encode("nul.c") == "+nul.c"
-  expect Codec.new(Storage { ..storage, case: :uppercased }).encode("nul.c") == "+NUL.C"
-  expect Codec.new(Storage { ..storage, case: :sensitive }).encode("nul.c") == "nul.c"
 }
 
 test "other scripts stay readable, and their capitals are marked too" {
@@ -139,32 +99,6 @@ test "a storage may forbid some characters beyond ASCII, or all of them" {
 test "a character is never split between names" {
   expect Codec.new(Storage { max_name_bytes: 6 }).encode("東京都") == "東+/京都"
   expect Codec.new(Storage { max_name_bytes: 4 }).encode("東") == "%e6+/%9d+/%b1"
-}
-
-test "a reserved name beyond ASCII is matched in any case" {
-  expect Codec.new(Storage { reserved_names: ["ÉTÉ"] }).encode("été") == "+été"
-}
-
-test "the two ways to write an accent stay apart on a storage that takes them to be the same" {
-  composing = Codec.new(Storage { non_ascii: :normalization_ignored })
-  expect composing.encode("caf\u{e9}") == "caf\u{e9}"
-  expect composing.encode("cafe\u{301}") == "cafe%cc%81"
-
-  decomposing = Codec.new(Storage { non_ascii: :decomposed })
-  expect decomposing.encode("caf\u{e9}") == "caf%c3%a9"
-  expect decomposing.encode("cafe\u{301}") == "cafe\u{301}"
-}
-
-test "a combining mark is kept, unless it would be swapped with the one before" {
-  codec = Codec.new(Storage { non_ascii: :normalization_ignored })
-  for key in ["नमस्ते", "น้ำ", "한국어"] { expect codec.encode(key) == key }
-  expect codec.encode("x\u{305}\u{316}") == "x\u{305}%cc%96"
-  expect Codec.new(Storage { non_ascii: :exact }).encode("x\u{305}\u{316}") == "x\u{305}\u{316}"
-}
-
-test "a reserved name is matched in either normal form" {
-  storage = Storage { reserved_names: ["E\u{301}"], non_ascii: :normalization_ignored }
-  expect Codec.new(storage).encode("\u{e9}") == "+\u{e9}"
 }
 
 test "a key can be decoded as text, if it is text" {

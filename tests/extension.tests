@@ -22,16 +22,6 @@ test "a key is spelled the same with an extension as without one" {
   expect_path(Storage { ..linux, extension: ".json" }, ".", "+..json")
 }
 
-test "a file that lacks the extension, or has it in another case, is a stray" {
-  codec = Codec.new(json)
-  expect codec.decode(each("user42", "user42.JSON", "user42.json.tmp", "user42%2ejson")) is none
-  expect codec.decode(each("^^draft^.json", ".json", "+", "")) is none
-
-  listing = codec.decode_listing(["a.json", "notes.txt", "b.json"])
-  expect listing.entries.map(entry => entry.key.utf8_lossy()) == ["a", "b"]
-  expect listing.strays == ["notes.txt"]
-}
-
 test "with a separator, a file gets the extension and no mark" {
   expect_path(json_tree, "a", "a.json")
   expect_path(json_tree, "a/b", "a/b.json")

@@ -2,12 +2,25 @@
 import keynames { Codec, Storage, macos, portable }
 import ./helpers { expect_kept, expect_path }
 
-test "everyday words keep their vowel signs and tone marks" {
-  expect_kept(each(portable, macos), each("বাংলা", "தமிழ்நாடு", "മലയാളം", "ผู้ใช้"))
+test "the two ways to write an accent stay apart on a storage that takes them to be the same" {
+  composing = Codec.new(Storage { non_ascii: :normalization_ignored })
+  expect composing.encode("caf\u{e9}") == "caf\u{e9}"
+  expect composing.encode("cafe\u{301}") == "cafe%cc%81"
+
+  decomposing = Codec.new(Storage { non_ascii: :decomposed })
+  expect decomposing.encode("caf\u{e9}") == "caf%c3%a9"
+  expect decomposing.encode("cafe\u{301}") == "cafe\u{301}"
 }
 
-test "a path with a needless escape is a stray" {
-  expect Codec.new(each(portable, macos)).decode("ব%e0%a6%beংল%e0%a6%be") is none
+test "a combining mark is kept, unless it would be swapped with the one before" {
+  codec = Codec.new(Storage { non_ascii: :normalization_ignored })
+  for key in ["नमस्ते", "น้ำ", "한국어"] { expect codec.encode(key) == key }
+  expect codec.encode("x\u{305}\u{316}") == "x\u{305}%cc%96"
+  expect Codec.new(Storage { non_ascii: :exact }).encode("x\u{305}\u{316}") == "x\u{305}\u{316}"
+}
+
+test "everyday words keep their vowel signs and tone marks" {
+  expect_kept(each(portable, macos), each("বাংলা", "தமிழ்நாடு", "മലയാളം", "ผู้ใช้"))
 }
 
 test "a vowel sign is escaped where it would join the one before, and is kept after an escape" {

@@ -4,6 +4,38 @@ import unicode
 import ./judge { Folding }
 import ./samples { all_characters, all_texts }
 
+test "a reserved name gets a joiner in front, and stays readable" {
+  codec = Codec.new(Storage { reserved_names: ["core"], reserved_stems: ["nul"] })
+  for key in ["core", "nul", "nul.tar.gz", "nul  .txt"] { expect codec.encode(key) == "+{key}" }
+  for key in ["core.txt", "null", "a.nul", "nul x"] { expect codec.encode(key) == key }
+}
+
+test "a folder's name can be reserved too, and the joiner in front counts toward the limit" {
+  codec = Codec.new(Storage { reserved_stems: ["nul"], max_name_bytes: 6 })
+  expect codec.encode("nul.ab") == "+nul.+/ab"
+  expect codec.encode("12345nul.abc") == "12345+/+nul.+/abc"
+}
+
+test "the joiner is never a character that starts a reserved name" {
+  expect Codec.new(Storage { reserved_names: ["x", "+x"] }).encode("x") == "=x"
+}
+
+test "reserved names are compared as the storage compares names" {
+  storage = Storage { reserved_stems: ["Nul"] }
+  expect Codec.new(Storage { ..storage, case: :ignored }).encode("nul.c") == "+nul.c"
+  expect Codec.new(Storage { ..storage, case: :uppercased }).encode("nul.c") == "+NUL.C"
+  expect Codec.new(Storage { ..storage, case: :sensitive }).encode("nul.c") == "nul.c"
+}
+
+test "a reserved name beyond ASCII is matched in any case" {
+  expect Codec.new(Storage { reserved_names: ["ÉTÉ"] }).encode("été") == "+été"
+}
+
+test "a reserved name is matched in either normal form" {
+  storage = Storage { reserved_names: ["E\u{301}"], non_ascii: :normalization_ignored }
+  expect Codec.new(storage).encode("\u{e9}") == "+\u{e9}"
+}
+
 test "a reserved name is matched by its full case folding" {
   expect Codec.new(Storage { reserved_names: [each("ß", "ẞ", "ſS")] }).encode("ss") == "+ss"
   expect Codec.new(Storage { reserved_stems: ["ß"], case: :uppercased }).encode("ss.c") == "+SS.C"

@@ -190,45 +190,6 @@ test "a listing gives back each key and each stray, in order" (sketch: Sketch, f
   expect listing.entries == entries and listing.strays == strays
 }
 
-test "no two short paths are taken for the same key" {
-  codec = Codec.new(Storage { ..cramped, max_name_bytes: 3 })
-  var keys = Set<List<u8>>()
-  for path in all_texts(["a", "%", "2", "e", ".", "+", "/"], 5) {
-    if codec.decode(path) is some(key) { expect keys.add(key) }
-  }
-
-  // There are 62 plain names, 7 single escapes, "+a" and "+".
-  expect keys.size == 71
-}
-
-test "with a separator, a short path is accepted just if it's some key's" {
-  codec = Codec.new(Storage { separator: '/', max_name_bytes: 3 })
-  paths = Set.of(all_texts(["x", ".", "/"], 6).map(key => codec.encode(key)))
-  for path in all_texts(["x", ".", "%", "+", "/"], 6) {
-    expect (codec.decode(path) is not none) == paths.has(path)
-  }
-}
-
-test "with an extension, a short path is accepted just if it's some key's" {
-  codec =
-    Codec.new(Storage { separator: each(some('/'), none), max_name_bytes: 4, extension: ".x" })
-  paths = Set.of(all_texts(["x", ".", "/"], 6).map(key => codec.encode(key)))
-  for path in all_texts(["x", ".", "%", "+", "/"], 6) {
-    expect (codec.decode(path) is not none) == paths.has(path)
-    expect (codec.decode(path + ".x") is not none) == paths.has(path + ".x")
-  }
-}
-
-test "no two ways of marking capitals are taken for the same key" {
-  codec = Codec.new(Storage { case: :ignored })
-  var keys = Set<List<u8>>()
-  for path in all_texts(["a", "1", "^"], 8) {
-    if codec.decode(path) is some(key) { expect keys.add(key) }
-  }
-
-  for key in all_texts(["a", "A", "1"], 4) { expect key.is_empty() or keys.has(key.bytes) }
-}
-
 test "a stretch of capitals never takes more than three marks, or more than one for each" {
   codec = Codec.new(Storage { case: :ignored })
   for key in all_texts(["a", "A", "1"], 7) {

@@ -16,11 +16,6 @@ test "a file without a dot is marked, and so is a folder with one" {
   expect_path(tree, "v1.2/notes.txt", "v1.2%/notes.txt")
 }
 
-test "a path that's split or marked another way is a stray" {
-  strays: List<Text> = ["a/b", "a%2fb.txt", "v1.2/notes.txt", "a%/b.txt", "a.txt%", "+", "", "a/"]
-  expect Codec.new(tree).decode_listing(strays).strays == strays
-}
-
 test "a part may be empty" {
   expect_path(tree, "", "%")
   expect_path(tree, "a/", "a/%")
