@@ -27,6 +27,16 @@ test "a long key is spread over folders" {
   expect codec.encode("abcd+") == "abcd+/%2b"
 }
 
+// Linux refuses the first of these paths, and takes the second.
+test "a whole path has no limit, and escapes make it three times as long as its key" {
+  codec = Codec.new(portable)
+  (count, size, names) = each((339, 4_100, 17), (338, 4_086, 16))
+  key = "\u{1f970}".repeat(count)
+  path = codec.encode(key)
+  expect path.size == size and path.split('/').count() == names
+  expect codec.decode_text(path) == key
+}
+
 test "no key names the folder itself or its parent" {
   codec = Codec.new(Storage { max_name_bytes: 5 })
   expect codec.encode("") == "+"
@@ -120,4 +130,11 @@ test "a listing is sorted into keys and strays" {
   ]
 
   expect codec.decode_listing([]) == Listing { entries: [], strays: [] }
+}
+
+test "a path that's listed twice is an entry or a stray twice" {
+  codec = Codec.new(Storage { ..portable, separator: '/' })
+  entry = Entry { path: "a/b%", key: copy "a/b".bytes }
+  expect codec.decode_listing(["a/b%", "a", "a/b%", "a"])
+    == Listing { entries: [entry, entry], strays: ["a", "a"] }
 }

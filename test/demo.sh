@@ -18,3 +18,10 @@ sed -n 's/^.* holds //p' "$work/listing" | sort | diff "$work/keys" -
 printf '%s is a stray\n' %61 .DS_Store README.md >"$work/strays"
 grep 'is a stray$' "$work/listing" | diff "$work/strays" -
 test ! -e "$work/escape"
+
+# With no arguments, it says how it's used on standard error, and exits with 2.
+status=0
+"$work/demo" >"$work/output" 2>"$work/errors" || status=$?
+test "$status" = 2
+test ! -s "$work/output"
+echo 'usage: demo FOLDER KEY...' | diff - "$work/errors"

@@ -1,6 +1,7 @@
 // Rule 7: a visible character is only escaped for a reason that README.md or NOTES.md gives.
 import keynames { Codec, Storage, linux, macos, portable, windows }
 import unicode
+import ./helpers { expect_kept, expect_path }
 import ./samples { all_characters, joining_characters }
 import ./unicode_9 { is_in_unicode_9 }
 
@@ -130,4 +131,12 @@ test "Cherokee is escaped where case is ignored" {
 
 test "Turkish ı and İ and Greek ς are escaped where case is ignored" {
   expect Codec.new(each(portable, macos, windows, Storage {})).encode("ıİς") == "%c4%b1%c4%b0%cf%82"
+}
+
+test "a symbol that only looks blank is kept" { expect_kept(portable, "\u{2800}") }
+
+test "a forbidden character is matched as it's written, and not in its other cases or forms" {
+  expect_path(Storage { forbidden: "Z" }, "Z", "^z")
+  expect_path(Storage { forbidden: "z" }, "Z", "%5a")
+  expect_kept(Storage { forbidden: "\u{e9}", non_ascii: :decomposed }, "e\u{301}")
 }

@@ -77,6 +77,12 @@ test "with an extension, joiners count toward the limit, and a name that's alrea
   expect_path(short_db, "thumbs.db", "+thumbs.+/db.db")
 }
 
+test "one path can have pieces, end marks, joiners in front and an extension" {
+  storage = Storage { ..portable, separator: '/', extension: ".db", max_name_bytes: 9 }
+  expect_path(storage, "v1.2.3.4.5/nul.ab", "v1.2.3.4+/+.5%/+nul.ab+/+.db")
+  expect_path(storage, "nul.abcde/thumbs", "+nul.abc+/de/thumbs+/+.db")
+}
+
 test "a mark in an extension is just a letter, if it can't make a file end as a folder does" {
   expect_path(Storage { forbidden: "+{punctuation}", extension: ".zip" }, "", "z.zip")
   expect_path(Storage { forbidden: "%{punctuation}", extension: ".gz" }, "/", "z2f.gz")

@@ -12,6 +12,16 @@ test "a prefix that ends with the separator has a folder, which gives it back" {
   expect_folder(Storage { ..portable, separator: ':' }, "user:a/b:", "user/a%2fb")
 }
 
+test "a key and its prefix needn't be UTF-8" {
+  codec = Codec.new(tree)
+  expect codec.encode([0xff, '/', 0xc3]) == "%ff/%c3%"
+  expect codec.decode("%ff/%c3%") == [0xff, '/', 0xc3]
+  expect codec.decode_text("%ff/%c3%") is none
+  expect codec.folder_of([0xff, '/']) == "%ff"
+  expect codec.folder_kind("%ff") == :prefix([0xff, '/'])
+  expect codec.folder_kind("%FF") == :foreign
+}
+
 test "a prefix that doesn't end with the separator has no folder" {
   expect Codec.new(tree).folder_of(each("photos", "", "photos/20")) is none
   expect Codec.new(Storage { separator: 'x' }).folder_of(each("a/", "aX")) is none

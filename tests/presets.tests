@@ -1,4 +1,5 @@
 import keynames { Codec, linux, macos, portable, windows }
+import ./helpers { expect_kept }
 import ./judge { Drive }
 
 test "Linux gets nearly every key as it is" {
@@ -16,6 +17,10 @@ test "no key gets the name of a Windows device" {
 
   expect codec.encode("com10") == "com10"
   expect codec.encode("CON") == "^^con"
+}
+
+test "a name that Windows only keeps at the top of a drive isn't reserved" {
+  expect_kept(portable, "pagefile.sys")
 }
 
 test "Windows' forbidden characters, trailing dots and short aliases are escaped" {

@@ -64,3 +64,38 @@ test "an extension that ends with a letter that ends folders is refused" {
   expect Codec.new(z_escapes).folder_of("abc.g/") == "abc.gz"
   expect Codec.new(Storage { ..z_escapes, extension: ".gz" }) fails :extension_ends_with_mark('z')
 }
+
+fn refusal_of(storage: Storage) -> Text {
+  _ = Codec.new(storage) catch reason { return "{reason}" }
+  "accepted"
+}
+
+test "each refusal says in words what's wrong" {
+  expect refusal_of(Storage { max_name_bytes: 2 }) == "max_name_bytes has to be at least 3"
+  expect refusal_of(Storage { forbidden: "7" })
+    == "escapes need the hex digit 7, which the storage forbids"
+  expect refusal_of(Storage { forbidden: "%=_-!@,#$&;zqjxkvwy" })
+    == "the storage allows too few characters to spare some as marks"
+  expect refusal_of(Storage { separator: 'é' }) == "the separator has to be an ASCII character"
+  expect refusal_of(Storage { extension: "json" })
+    == "an extension has to be a dot and 1 to 8 small ASCII letters or digits"
+  expect refusal_of(Storage { extension: ".json", max_name_bytes: 5 })
+    == "the extension has to be shorter than max_name_bytes"
+  expect refusal_of(Storage { extension: ".json", forbidden: "s" })
+    == "the extension has the character s where the storage forbids it"
+  expect refusal_of(Storage { extension: ".gz", forbidden: "+=_-!@,#$&;" })
+    == "the extension can't end with z, which marks folders"
+}
+
+test "of several faults, the limit is reported first, then digits, the separator and the extension" {
+  var storage = Storage { max_name_bytes: 2, forbidden: "7s", separator: 'é', extension: ".json" }
+  expect Codec.new(storage) fails :name_limit_too_small
+  storage.max_name_bytes = 5
+  expect Codec.new(storage) fails :digit_forbidden('7')
+  storage.forbidden = "s"
+  expect Codec.new(storage) fails :separator_not_ascii
+  storage.separator = none
+  expect Codec.new(storage) fails :extension_too_long
+  storage.max_name_bytes = 6
+  expect Codec.new(storage) fails :extension_forbidden('s')
+}
