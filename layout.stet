@@ -35,13 +35,13 @@ pub fn lay_out(alphabet: Alphabet, spelling: Str, role: Role) -> Text {
     // The names so far are all legal names of pieces.
     invariant is_open_folder(alphabet, path.parts('/')) and is_open_part(alphabet, path)
 
-    (name, used) = next_name(alphabet, rest, role)
-    proof name_added(alphabet, path, name, role)
-    proof part_continued(alphabet, path, name)
-    proof spelling_cut(alphabet, rest, used)
-    path.add(name)
-    if not ends_with_piece(alphabet, name) { return path }
-    rest = rest[used..]
+    name = next_name(alphabet, rest, role)
+    proof name_added(alphabet, path, name.text, role)
+    proof part_continued(alphabet, path, name.text)
+    proof spelling_cut(alphabet, rest, name.held)
+    path.add(name.text)
+    if not ends_with_piece(alphabet, name.text) { return path }
+    rest = rest[name.held..]
     path.push('/')
   }
 }
@@ -94,71 +94,91 @@ pub fn ends_with_piece(alphabet: Alphabet, path: [u8]) -> Bool {
   path.size >= 2 and path[path.size - 1] == alphabet.joiner and path[path.size - 2] != '/'
 }
 
-// Returns the name that holds the start of `rest`, and how many bytes of `rest` it holds.
-fn next_name(alphabet: Alphabet, rest: Str, role: Role) -> (Text, Size) {
+// One name of a path, and how many bytes of the spelling it holds.
+data Name { text: Text, held: Size }
+
+// Chooses the name that holds the start of `rest`. That's the part's last name if all of `rest`
+// fits in it, with any joiner in front and any extension behind. Otherwise it's a piece.
+fn next_name(alphabet: Alphabet, rest: Str, role: Role) -> Name {
   proved require is_spelling(alphabet, rest) and ends_well(alphabet, rest)
   proved require not has_end_mark(alphabet, rest)
 
-  claim holds_start(alphabet, result.0, rest, result.1, role)
-  claim is_legal_when_ended(alphabet, result.0, role)
-
-  (name, used) = legal_name(alphabet, rest, role, may_be_last: true)
-  if not gets_extension(alphabet, role) or ends_with_piece(alphabet, name) { return (name, used) }
-
-  // The name only changes if the extension would make it reserved or too long. Then a piece may
-  // hold all of `rest`, and leave the file just a joiner.
-  proof extension_behind(alphabet, name)
-  is_refused = alphabet.storage.refuses_start(name + alphabet.extension)
-  proof if is_refused { joiner_in_front(alphabet, name, rest, used, role) }
-  file = if is_refused { "{Char(alphabet.joiner)}{name}" } else { name }
-  proof extension_behind(alphabet, file)
-  if file.size + alphabet.extension.size <= alphabet.storage.max_name_bytes { return (file, used) }
-  legal_name(alphabet, rest, role, may_be_last: false)
-}
-
-// Like `next_name`, but takes no account of the extension.
-fn legal_name(alphabet: Alphabet, rest: Str, role: Role, may_be_last: Bool) -> (Text, Size) {
-  proved require is_spelling(alphabet, rest) and ends_well(alphabet, rest)
-  proved require not has_end_mark(alphabet, rest) and (may_be_last or not rest.is_empty())
-
-  claim holds_start(alphabet, result.0, rest, result.1, role) and is_legal_name(alphabet, result.0)
-  claim may_be_last or is_piece(alphabet, result.0)
-  claim if rest.is_empty() and gets_extension(alphabet, role) { result.0 == [alphabet.joiner] }
+  claim holds_start(alphabet, result, rest, role)
+  claim is_legal_when_ended(alphabet, result.text, role)
 
   limit = alphabet.storage.max_name_bytes
-  (name, used) = cut_name(alphabet, rest, role, may_be_last, limit)
-  if not alphabet.storage.refuses_start(name) { return (name, used) }
+  last = last_name(alphabet, rest, role) else return legal_piece(alphabet, rest)
 
-  (shorter, used_by_shorter) = cut_name(alphabet, rest, role, may_be_last, limit - 1)
-  proof joiner_in_front(alphabet, shorter, rest, used_by_shorter, role)
-  ("{Char(alphabet.joiner)}{shorter}", used_by_shorter)
+  // A name with no room for the joiner that it needs is cut. The format has that piece keep the
+  // joiner, even if cutting it was enough to make it legal.
+  is_refused = alphabet.storage.refuses_start(last.text)
+  if is_refused and last.text.size == limit { return piece_behind_joiner(alphabet, rest) }
+
+  // The name has to be legal both without its extension and with it.
+  extension = extension_for(alphabet, role)
+  wants_joiner =
+    is_refused or not extension.is_empty() and alphabet.storage.refuses_start(last.text + extension)
+  name = if wants_joiner { behind_joiner(alphabet, last) } else { last }
+  proof if not extension.is_empty() { extension_behind(alphabet, name.text) }
+
+  // If the extension doesn't fit, the piece may hold all of `rest`, and leave the file just a
+  // joiner.
+  if name.text.size + extension.size <= limit { name } else { legal_piece(alphabet, rest) }
 }
 
-// The last name holds all of `rest`. If that doesn't fit, a piece holds as much as it can.
-fn cut_name(
-  alphabet: Alphabet,
-  rest: Str,
-  role: Role,
-  may_be_last: Bool,
-  room: Int,
-) -> (Text, Size) {
+// Returns all of `rest` and any end mark as one name, or none if that's over the limit.
+fn last_name(alphabet: Alphabet, rest: Str, role: Role) -> Name? {
   proved require is_spelling(alphabet, rest) and ends_well(alphabet, rest)
-  proved require not has_end_mark(alphabet, rest) and (may_be_last or not rest.is_empty())
-  proved require room >= alphabet.storage.max_name_bytes - 1
+  proved require not has_end_mark(alphabet, rest)
 
-  claim holds_start(alphabet, result.0, rest, result.1, role)
-  claim result.0.size <= room and has_legal_characters(alphabet, result.0)
-  claim may_be_last or is_piece(alphabet, result.0)
-  claim if rest.is_empty() and gets_extension(alphabet, role) { result.0.is_empty() }
-
-  proof nothing_to_strip(alphabet, rest)
+  claim if result is some(name) {
+    is_last_name(alphabet, name, rest, role)
+      and name.text.size <= alphabet.storage.max_name_bytes
+      and not name.text.has(alphabet.joiner)
+      and has_legal_characters(alphabet, name.text)
+  } else {
+    not rest.is_empty()
+  }
 
   // The size comes first, or a long part would be searched for a dot once for each piece.
-  if may_be_last and rest.size <= room {
-    if not needs_end_mark(alphabet, rest, role) { return (rest, rest.size) }
-    proof mark_behind(alphabet, rest)
-    if rest.size < room { return ("{rest}{Char(alphabet.escape_mark)}", rest.size) }
+  limit = alphabet.storage.max_name_bytes
+  if rest.size > limit { return none }
+  proof nothing_to_strip(alphabet, rest)
+  if not needs_end_mark(alphabet, rest, role) { return Name { text: rest, held: rest.size } }
+  if rest.size == limit { return none }
+  proof mark_behind(alphabet, rest)
+  Name { text: "{rest}{Char(alphabet.escape_mark)}", held: rest.size }
+}
+
+// Returns the longest piece that the storage accepts, with a joiner in front only if it needs one.
+fn legal_piece(alphabet: Alphabet, rest: Str) -> Name {
+  proved require is_spelling(alphabet, rest) and ends_well(alphabet, rest) and not rest.is_empty()
+
+  claim is_first_piece(alphabet, result, rest) and is_legal_name(alphabet, result.text)
+
+  piece = cut_piece(alphabet, rest, alphabet.storage.max_name_bytes)
+  if alphabet.storage.refuses_start(piece.text) {
+    piece_behind_joiner(alphabet, rest)
+  } else {
+    piece
   }
+}
+
+fn piece_behind_joiner(alphabet: Alphabet, rest: Str) -> Name {
+  proved require is_spelling(alphabet, rest) and ends_well(alphabet, rest) and not rest.is_empty()
+
+  claim is_first_piece(alphabet, result, rest) and is_legal_name(alphabet, result.text)
+
+  behind_joiner(alphabet, cut_piece(alphabet, rest, alphabet.storage.max_name_bytes - 1))
+}
+
+// Returns as many whole characters of `rest` as fit in `room` bytes with a joiner after them.
+fn cut_piece(alphabet: Alphabet, rest: Str, room: Int) -> Name {
+  proved require is_spelling(alphabet, rest) and ends_well(alphabet, rest) and not rest.is_empty()
+  proved require room >= alphabet.storage.max_name_bytes - 1
+
+  claim is_first_piece(alphabet, result, rest)
+  claim result.text.size <= room and has_legal_characters(alphabet, result.text)
 
   proof first_char_fits(alphabet, rest)
   var end = min(room - 1, rest.size)
@@ -170,17 +190,31 @@ fn cut_name(
 
   proof spelling_cut(alphabet, rest, end)
   proof joiner_behind(alphabet, rest[..end])
-  ("{rest[..end]}{Char(alphabet.joiner)}", end)
+  Name { text: "{rest[..end]}{Char(alphabet.joiner)}", held: end }
+}
+
+// No name that starts with a joiner is reserved, or has a forbidden first character.
+fn behind_joiner(alphabet: Alphabet, name: Name) -> Name {
+  proved require has_legal_characters(alphabet, name.text)
+
+  claim result.text == [alphabet.joiner] + name.text.bytes and result.held == name.held
+  claim stripped(alphabet, result.text) == stripped(alphabet, name.text)
+  claim has_legal_characters(alphabet, result.text)
+  claim not alphabet.storage.has_refused_start(result.text)
+
+  proof joiner_in_front(alphabet, name.text)
+  Name { text: "{Char(alphabet.joiner)}{name.text}", held: name.held }
 }
 
 fn needs_end_mark(alphabet: Alphabet, name: Str, role: Role) -> Bool {
   alphabet.separator is not none
-    and not gets_extension(alphabet, role)
+    and extension_for(alphabet, role).is_empty()
     and name.has('.') == (role is :folder)
 }
 
-fn gets_extension(alphabet: Alphabet, role: Role) -> Bool {
-  role is :file and not alphabet.extension.is_empty()
+// It's empty for a folder, and where the description has none.
+fn extension_for(alphabet: Alphabet, role: Role) -> Str {
+  if role is :file { alphabet.extension } else { "" }
 }
 
 // The claims above are written in terms of these definitions, and those in proofs/layout.stet.

@@ -1,18 +1,27 @@
 // Why each name is legal, and why the names together hold the whole spelling.
 part of layout
 
-// Whether a name holds the first `used` bytes of `rest`, and is a piece unless that's all of them.
-spec fn holds_start(alphabet: Alphabet, name: [u8], rest: [u8], used: Int, role: Role) -> Bool {
-  rest.is_boundary(used)
-    and not name.has('/')
-    and if is_piece(alphabet, name) {
-      used >= 1 and stripped(alphabet, name) == rest[..used]
-    } else {
-      used == rest.size
-        and is_with_or_without_mark(alphabet, stripped(alphabet, name), rest)
-        and (gets_extension(alphabet, role)
-          or is_folder_name(alphabet, name) == ends_in_folder(alphabet, role))
-    }
+spec fn holds_start(alphabet: Alphabet, name: Name, rest: [u8], role: Role) -> Bool {
+  is_first_piece(alphabet, name, rest) or is_last_name(alphabet, name, rest, role)
+}
+
+// Whether a name is a piece that holds one or more whole characters from the start of `rest`.
+spec fn is_first_piece(alphabet: Alphabet, name: Name, rest: [u8]) -> Bool {
+  is_piece(alphabet, name.text)
+    and not name.text.has('/')
+    and name.held >= 1
+    and rest.is_boundary(name.held)
+    and stripped(alphabet, name.text) == rest[..name.held]
+}
+
+// Whether a name holds all of `rest`, and shows its role unless an extension will.
+spec fn is_last_name(alphabet: Alphabet, name: Name, rest: [u8], role: Role) -> Bool {
+  not is_piece(alphabet, name.text)
+    and not name.text.has('/')
+    and name.held == rest.size
+    and is_with_or_without_mark(alphabet, stripped(alphabet, name.text), rest)
+    and (ending(alphabet, role).size > 0
+      or is_folder_name(alphabet, name.text) == ends_in_folder(alphabet, role))
 }
 
 // Whether a name is a legal piece, or will be a legal last name once it has its ending.
@@ -109,12 +118,12 @@ proof fn extension_behind(alphabet: Alphabet, name: [u8]) {
   if name.first() == alphabet.joiner { joiner_starts_well(alphabet, ended) }
 }
 
-proof fn joiner_in_front(alphabet: Alphabet, name: [u8], rest: [u8], used: Int, role: Role) {
-  require has_legal_characters(alphabet, name), holds_start(alphabet, name, rest, used, role)
-  require name != [alphabet.joiner]
+proof fn joiner_in_front(alphabet: Alphabet, name: [u8]) {
+  require has_legal_characters(alphabet, name)
 
   spec longer = [alphabet.joiner] + name
-  claim has_legal_characters(alphabet, longer) and holds_start(alphabet, longer, rest, used, role)
+  claim has_legal_characters(alphabet, longer)
+  claim stripped(alphabet, longer) == stripped(alphabet, name)
   claim not alphabet.storage.has_refused_start(longer)
 
   joiner_starts_well(alphabet, longer)
