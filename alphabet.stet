@@ -1,5 +1,6 @@
 // Decides which characters are written to a storage system, and which of them serve as marks.
 import ./characters
+import ./reserved { with_written_forms }
 import ./storage { Case, Storage, Unusable, has_char, is_extension, min_name_limit }
 
 // These stand in, in this order, for a usual mark that the storage forbids. None may be a hex
@@ -42,7 +43,7 @@ pub type Alphabet {
 pub type Symbol = plain(Char) | small(Char) | capital(Char) | escaped(u8)
 
 pub fn Alphabet.new(described: Storage) -> Alphabet fails Unusable {
-  claim if succeeds { result.storage == described.with_names_as_written() }
+  claim if succeeds { result.storage == with_written_forms(described) }
   claim if succeeds { result.storage.case == described.case }
   claim if succeeds {
     result.separator.map(byte => Char(byte)) == described.separator
@@ -51,7 +52,7 @@ pub fn Alphabet.new(described: Storage) -> Alphabet fails Unusable {
   claim if succeeds { result.extension == described.written_extension() }
   claim if described.extension is some(extension) and not is_extension(extension) { fails }
 
-  storage = described.with_names_as_written()
+  storage = with_written_forms(described)
   if storage.max_name_bytes < min_name_limit { fail :name_limit_too_small }
   for value in 0..16 {
     digit = Char(hex_digit(storage.case, u8(value)))

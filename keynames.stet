@@ -9,6 +9,7 @@ must only panic explicitly
 import ./alphabet { Alphabet }
 import ./layout
 import ./parts
+import ./reserved { with_written_forms }
 import ./storage as description
 
 pub type Storage = description.Storage
@@ -63,7 +64,7 @@ pub type Codec { internal alphabet: Alphabet }
 // Fails if the storage allows too little to spell every key, the separator isn't ASCII, or the
 // extension can't be used.
 pub fn Codec.new(storage: Storage) -> Codec fails Unusable {
-  claim if succeeds { result.alphabet.storage == storage.with_names_as_written() }
+  claim if succeeds { result.alphabet.storage == with_written_forms(storage) }
   claim if succeeds { result.alphabet.storage.case == storage.case }
   claim if succeeds { result.alphabet.extension == storage.written_extension() }
   claim terminates

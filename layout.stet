@@ -12,6 +12,7 @@
 // The extension isn't added here, but a file's name is chosen so that it's legal with it on.
 import ./alphabet { Alphabet }
 import ./proofs/text { char_of }
+import ./reserved { is_reserved, is_reserved_name }
 import ./spelling { ends_well, has_end_mark, is_spelling }
 
 part proofs/layout
@@ -107,22 +108,23 @@ fn next_name(alphabet: Alphabet, rest: Str, role: Role) -> Name {
   claim is_legal_when_ended(alphabet, result.text, role)
 
   limit = alphabet.storage.max_name_bytes
-  last = last_name(alphabet, rest, role) else return legal_piece(alphabet, rest)
+  var name = last_name(alphabet, rest, role) else return legal_piece(alphabet, rest)
 
   // A name with no room for the joiner that it needs is cut. The format has that piece keep the
   // joiner, even if cutting it was enough to make it legal.
-  is_refused = alphabet.storage.refuses_start(last.text)
-  if is_refused and last.text.size == limit { return piece_behind_joiner(alphabet, rest) }
+  is_refused = needs_joiner(alphabet, name.text)
+  if is_refused and name.text.size == limit { return piece_behind_joiner(alphabet, rest) }
 
   // The name has to be legal both without its extension and with it.
   extension = extension_for(alphabet, role)
-  wants_joiner =
-    is_refused or not extension.is_empty() and alphabet.storage.refuses_start(last.text + extension)
-  name = if wants_joiner { behind_joiner(alphabet, last) } else { last }
-  proof if not extension.is_empty() { extension_behind(alphabet, name.text) }
+  if is_refused or not extension.is_empty() and needs_joiner(alphabet, name.text + extension) {
+    spec bare = name
+    name = behind_joiner(alphabet, name)
+    proof still_last_name(alphabet, bare, name, rest, role)
+  }
 
-  // If the extension doesn't fit, the piece may hold all of `rest`, and leave the file just a
-  // joiner.
+  // If the extension doesn't fit, a piece may hold all of `rest`. The file is then just a joiner.
+  proof if not extension.is_empty() { extension_behind(alphabet, name.text) }
   if name.text.size + extension.size <= limit { name } else { legal_piece(alphabet, rest) }
 }
 
@@ -157,11 +159,7 @@ fn legal_piece(alphabet: Alphabet, rest: Str) -> Name {
   claim is_first_piece(alphabet, result, rest) and is_legal_name(alphabet, result.text)
 
   piece = cut_piece(alphabet, rest, alphabet.storage.max_name_bytes)
-  if alphabet.storage.refuses_start(piece.text) {
-    piece_behind_joiner(alphabet, rest)
-  } else {
-    piece
-  }
+  if needs_joiner(alphabet, piece.text) { piece_behind_joiner(alphabet, rest) } else { piece }
 }
 
 fn piece_behind_joiner(alphabet: Alphabet, rest: Str) -> Name {
@@ -200,10 +198,17 @@ fn behind_joiner(alphabet: Alphabet, name: Name) -> Name {
   claim result.text == [alphabet.joiner] + name.text.bytes and result.held == name.held
   claim stripped(alphabet, result.text) == stripped(alphabet, name.text)
   claim has_legal_characters(alphabet, result.text)
-  claim not alphabet.storage.has_refused_start(result.text)
+  claim not is_reserved_or_starts_badly(alphabet, result.text)
 
   proof joiner_in_front(alphabet, name.text)
   Name { text: "{Char(alphabet.joiner)}{name.text}", held: name.held }
+}
+
+// Whether the storage would refuse a name for a reason that a joiner in front mends.
+fn needs_joiner(alphabet: Alphabet, name: Str) -> Bool {
+  claim result == is_reserved_or_starts_badly(alphabet, name)
+
+  alphabet.storage.forbids_start_of(name) or is_reserved(alphabet.storage, name)
 }
 
 fn needs_end_mark(alphabet: Alphabet, name: Str, role: Role) -> Bool {
@@ -282,7 +287,11 @@ pub spec fn first_part_size(alphabet: Alphabet, path: [u8]) -> Int {
 pub spec fn is_legal_name(alphabet: Alphabet, name: [u8]) -> Bool {
   name.size <= alphabet.storage.max_name_bytes
     and has_legal_characters(alphabet, name)
-    and not alphabet.storage.has_refused_start(name)
+    and not is_reserved_or_starts_badly(alphabet, name)
+}
+
+pub spec fn is_reserved_or_starts_badly(alphabet: Alphabet, name: [u8]) -> Bool {
+  is_reserved_name(alphabet.storage, name) or alphabet.storage.has_forbidden_start(name)
 }
 
 pub spec fn has_legal_characters(alphabet: Alphabet, name: [u8]) -> Bool {

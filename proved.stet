@@ -7,13 +7,14 @@ import ./keynames { Case, Codec, Storage }
 import ./layout
 import ./parts
 import ./proofs/text { char_of }
-import ./storage { is_extension, is_stem_of }
+import ./reserved { is_stem_of, with_written_forms, written_form }
+import ./storage { is_extension }
 
 part proofs/folding, proofs/rules
 
 // The rules below are about descriptions that are accepted, so refusing them all would keep them.
 pub fn a_roomy_storage_is_accepted(storage: Storage) {
-  claim if is_roomy(storage) and reserves_no_mark(storage.with_names_as_written()) { succeeds }
+  claim if is_roomy(storage) and reserves_no_mark(with_written_forms(storage)) { succeeds }
 
   // That takes the package's word for the forms of the reserved names. This doesn't.
   claim if is_roomy(storage) and reserves_nothing(storage) { succeeds }
@@ -313,7 +314,7 @@ pub fn every_name_is_legal(storage: Storage, key: [u8]) -> ProofOnly<Bool> {
 // Reserved names are first put in the case and the normal form that names are written in.
 spec fn is_legal(storage: Storage, name: [u8]) -> Bool {
   codes = utf8_chars(name)
-  written = storage.with_names_as_written()
+  written = with_written_forms(storage)
   is_utf8(name)
     and 1 <= name.size <= storage.max_name_bytes
     and codes.size >= 1
@@ -337,8 +338,8 @@ pub fn no_name_is_reserved(storage: Storage, key: [u8], reserved: Text) -> Proof
   path = codec.encode(key)
 
   // Making these calls here tells the prover that they return.
-  written = storage.with_names_as_written()
-  as_written = storage.as_written(reserved)
+  written = with_written_forms(storage)
+  as_written = written_form(storage, reserved, :canonical)
   prove as_written == form and codec.alphabet.storage == written
   proof_only(
     every name in path.parts('/') {
@@ -349,9 +350,9 @@ pub fn no_name_is_reserved(storage: Storage, key: [u8], reserved: Text) -> Proof
 }
 
 // Unicode's canonical caseless form of a name, in the case and the normal form that a storage
-// lists. It must share no code with storage.stet, which it checks.
+// lists. It must share no code with reserved.stet, which it checks.
 fn stored_form(storage: Storage, name: Str) -> Text {
-  claim result == storage.as_written(name)
+  claim result == written_form(storage, name, :canonical)
 
   var form: Text = name
   if storage.non_ascii is :normalization_ignored | :decomposed { form = unicode.nfd(form) }

@@ -1,5 +1,4 @@
 // How a user describes a storage system.
-import unicode
 
 // What a storage system allows in the name of a file or a folder. The description decides how keys
 // are spelled, so files have to be decoded with the one that they were named with.
@@ -49,77 +48,10 @@ pub type NonAscii =
 // A folder's name needs room for one character between two marks.
 pub const min_name_limit = 3
 
-// The package writes just one of the names that a storage takes to be the same. Putting the
-// reserved names in that form lets them be compared byte for byte.
-internal fn Storage.with_names_as_written(self) -> Storage {
-  claim every name in @reserved_names { result.reserved_names.has(@as_written(name)) }
-  claim every stem in @reserved_stems { result.reserved_stems.has(@as_written(stem)) }
+internal fn Storage.forbids_start_of(self, name: Str) -> Bool {
+  claim result == @has_forbidden_start(name)
 
-  Storage {
-    ..self,
-    reserved_names: @all_as_written(@reserved_names),
-    reserved_stems: @all_as_written(@reserved_stems),
-  }
-}
-
-// Storages that fit one description can disagree about a name, so each of their forms is reserved.
-fn Storage.all_as_written(self, names: [Text]) -> List<Text> {
-  claim every name in names { result.has(@as_written(name)) }
-  claim if names.is_empty() { result.is_empty() }
-
-  var written = List<Text>()
-  for name in names {
-    usual = @as_written(name)
-    written.extend(@other_forms(name).filter(form => form != usual))
-    written.push(usual)
-  }
-
-  written
-}
-
-internal fn Storage.as_written(self, name: Str) -> Text { @recased(@decomposed(name)) }
-
-// A storage may ignore case without decomposing a name first. Then a Greek iota subscript folds to
-// a letter that accents can't move past. And if it lowercases each character, İ becomes a plain i.
-fn Storage.other_forms(self, name: Str) -> List<Text> {
-  if @case is :sensitive { return [] }
-  whole = @normalized(name)
-  [@recased(whole), @recased(unicode.lower_simple(whole))]
-}
-
-fn Storage.recased(self, name: Str) -> Text {
-  match @case {
-    :sensitive => @normalized(name)
-    :ignored => @normalized(folded(name))
-    :uppercased => @normalized(folded(name)).upper_ascii()
-  }
-}
-
-fn Storage.normalized(self, name: Str) -> Text {
-  match @non_ascii {
-    :exact | :forbidden => name
-    :normalization_ignored => unicode.nfc(name)
-    :decomposed => unicode.nfd(name)
-  }
-}
-
-fn Storage.decomposed(self, name: Str) -> Text {
-  if @non_ascii is :normalization_ignored | :decomposed { unicode.nfd(name) } else { name }
-}
-
-// Some storages compare names in capitals, and some fold them. This joins what either would.
-fn folded(name: Str) -> Text { unicode.fold_full(unicode.upper(name)) }
-
-// Whether a name is reserved or has a forbidden first character. A mark in front mends either.
-internal fn Storage.refuses_start(self, name: Str) -> Bool {
-  claim result == @has_refused_start(name)
-
-  first = name.chars.first() else return true
-  has_char(@forbidden_first, first)
-    or name == "."
-    or name == ".."
-    or @reserved_names.any(reserved => reserved == name)
-    or @reserved_stems.any(stem => has_stem(name, stem))
+  name.chars.first() is some(first) and has_char(@forbidden_first, first)
 }
 
 internal fn has_char(text: Str, c: Char) -> Bool {
@@ -130,14 +62,6 @@ internal fn has_char(text: Str, c: Char) -> Bool {
   }
 
   false
-}
-
-fn has_stem(name: Str, stem: Str) -> Bool {
-  claim result == is_stem_of(stem, name)
-
-  after = name.strip_prefix(stem) else return false
-  extension = after.trim_start_chars(" ")
-  extension.is_empty() or extension[0] == '.'
 }
 
 // Why no keys can be stored under a description.
@@ -180,18 +104,6 @@ internal spec fn Storage.written_extension(self) -> List<u8> {
   if @case is :uppercased { extension.bytes.upper_ascii() } else { extension.bytes }
 }
 
-internal spec fn Storage.has_refused_start(self, name: [u8]) -> Bool {
-  first = utf8_chars(name).first() else return true
-  utf8_chars(@forbidden_first).has(first)
-    or name == "."
-    or name == ".."
-    or (any reserved in @reserved_names { reserved == name })
-    or any stem in @reserved_stems { is_stem_of(stem, name) }
-}
-
-// Whether a name is the stem, any number of spaces, and then nothing or an extension.
-internal spec fn is_stem_of(stem: [u8], name: [u8]) -> Bool {
-  if not name.starts_with(stem) { return false }
-  extension = name[stem.size..].trim_start_chars(" ")
-  extension.size == 0 or extension[0] == '.'
+internal spec fn Storage.has_forbidden_start(self, name: [u8]) -> Bool {
+  utf8_chars(name).first() is some(first) and utf8_chars(@forbidden_first).has(first)
 }

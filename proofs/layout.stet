@@ -112,7 +112,7 @@ proof fn extension_behind(alphabet: Alphabet, name: [u8]) {
 
   spec ended = name + alphabet.extension.bytes
   claim has_legal_characters(alphabet, ended) and not is_folder_name(alphabet, ended)
-  claim if name.first() == alphabet.joiner { not alphabet.storage.has_refused_start(ended) }
+  claim if name.first() == alphabet.joiner { not is_reserved_or_starts_badly(alphabet, ended) }
 
   extension_is_legal(alphabet)
   if name.first() == alphabet.joiner { joiner_starts_well(alphabet, ended) }
@@ -124,15 +124,22 @@ proof fn joiner_in_front(alphabet: Alphabet, name: [u8]) {
   spec longer = [alphabet.joiner] + name
   claim has_legal_characters(alphabet, longer)
   claim stripped(alphabet, longer) == stripped(alphabet, name)
-  claim not alphabet.storage.has_refused_start(longer)
+  claim not is_reserved_or_starts_badly(alphabet, longer)
 
   joiner_starts_well(alphabet, longer)
+}
+
+proof fn still_last_name(alphabet: Alphabet, name: Name, longer: Name, rest: [u8], role: Role) {
+  require is_last_name(alphabet, name, rest, role), not name.text.has(alphabet.joiner)
+  require longer.text == [alphabet.joiner] + name.text.bytes, longer.held == name.held
+
+  claim is_last_name(alphabet, longer, rest, role)
 }
 
 proof fn joiner_starts_well(alphabet: Alphabet, name: [u8]) {
   require name.size > 0, name[0] == alphabet.joiner
 
-  claim not alphabet.storage.has_refused_start(name)
+  claim not is_reserved_or_starts_badly(alphabet, name)
 }
 
 proof fn name_added(alphabet: Alphabet, path: [u8], name: [u8], role: Role) {

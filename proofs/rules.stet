@@ -86,7 +86,7 @@ proof fn prefix_of_characters(start: [u8], text: [u8]) {
 }
 
 proof fn legal_as_described(storage: Storage, codec: Codec, name: [u8]) {
-  require codec.alphabet.storage == storage.with_names_as_written()
+  require codec.alphabet.storage == with_written_forms(storage)
   require layout.is_legal_name(codec.alphabet, name)
 
   claim is_legal(storage, name)
