@@ -214,28 +214,6 @@ fn allows_non_ascii(storage: Storage, c: Char) -> Bool {
   survives_case and survives_normalization and c.utf8_size() + 2 <= storage.max_name_bytes
 }
 
-// All that normalization could swap or join the next character with, however much has been written
-// since the last escape: the last character of class 0, and the class of the very last one.
-pub data Neighbors { base: Char? = none, last_class: u8 = 0 }
-
-// Returns the neighbors that the next character will have once `symbol` is written, or none if the
-// storage would swap or join `symbol` with those `before` it. Capital marks and cuts between names
-// are left out, since they only keep characters apart.
-pub fn Alphabet.neighbors_after(self, before: Neighbors, symbol: Symbol) -> Neighbors? {
-  if @storage.non_ascii is :exact | :forbidden { return before }
-  :plain(c) | :small(c) | :capital(c) = symbol else return Neighbors {}
-  class = characters.combining_class(c)
-  if 0 < class < before.last_class { return none }
-
-  // A character reaches back to the base past marks of lower classes, and no others.
-  reaches_base = before.last_class == 0 or before.last_class < class
-  if @storage.non_ascii is :normalization_ignored and reaches_base {
-    if before.base is some(base) and characters.joins(base, c) { return none }
-  }
-
-  Neighbors { base: if class == 0 { c } else { before.base }, last_class: class }
-}
-
 // The claims above are written in terms of these definitions.
 
 // What `allows` says of an ASCII character. Alphabet's own claims have to use this, since a release

@@ -3,7 +3,8 @@
 // A byte that can't be written is an escape, such as %2f. Where case is ignored, all letters are
 // written in one case, and the capital mark says which were capitals: `^read^me` is ReadMe, and
 // `^^readme^.md` is README.md.
-import ./alphabet { Alphabet, Neighbors, Symbol }
+import ./alphabet { Alphabet, Symbol }
+import ./neighbors { Neighbors }
 import ./proofs/text { char_of }
 
 part proofs/spelling
@@ -83,7 +84,7 @@ fn next_symbol(alphabet: Alphabet, rest: [u8], before: Neighbors) -> (Symbol, Si
   (c, size) = rest.decode_char(0) else return escape
   prove Int(c) == utf8_point(rest, 0)
   symbol = alphabet.symbol_for(c, is_last: size == rest.size) else return escape
-  neighbors = alphabet.neighbors_after(before, symbol) else return escape
+  neighbors = before.followed_by(symbol, alphabet.storage.non_ascii) else return escape
   (symbol, size, neighbors)
 }
 
