@@ -1,11 +1,12 @@
-// Decides which characters are written to a storage system, and which of them serve as marks.
+// Decides which characters are written to a storage system.
+//
+// A mark is an ASCII character that the package sets aside for a job of its own, and so never
+// writes for itself. acceptance.stet chooses them.
 import ./characters
 import ./reserved { with_written_forms }
-import ./storage { Case, Storage, Unusable, has_char, is_extension, min_name_limit }
+import ./storage { Case, Storage, has_char }
 
-// These stand in, in this order, for a usual mark that the storage forbids. None may be a hex
-// digit, a dot or a space.
-const spare_marks: Str = "=_-!@,#$&;zqjxkvwy"
+part acceptance
 
 pub type Alphabet {
   // Its reserved names are in the form that they'd be written in.
@@ -41,98 +42,6 @@ pub type Alphabet {
 // A piece of a key, with the character that's written for it. Letters are `plain` too, unless the
 // storage ignores case.
 pub type Symbol = plain(Char) | small(Char) | capital(Char) | escaped(u8)
-
-pub fn Alphabet.new(described: Storage) -> Alphabet fails Unusable {
-  claim if succeeds { result.storage == with_written_forms(described) }
-  claim if succeeds { result.storage.case == described.case }
-  claim if succeeds {
-    result.separator.map(byte => Char(byte)) == described.separator
-  }
-
-  claim if succeeds { result.extension == described.written_extension() }
-  claim if described.extension is some(extension) and not is_extension(extension) { fails }
-
-  storage = with_written_forms(described)
-  if storage.max_name_bytes < min_name_limit { fail :name_limit_too_small }
-  for value in 0..16 {
-    digit = Char(hex_digit(storage.case, u8(value)))
-    if not allows(storage, digit, is_last: true) { fail :digit_forbidden(digit) }
-  }
-
-  escape_mark = choose_mark(storage, '%', [])
-  joiner = choose_mark(storage, '+', [escape_mark])
-  capital_mark: Ascii? = if storage.case is :sensitive {
-    none
-  } else {
-    choose_mark(storage, '^', [escape_mark, joiner])
-  }
-
-  separator = separator_of(described)
-  extension = extension_of(storage)
-
-  // These marks end folders' names, and may be letters. A file mustn't end as a folder does.
-  if extension.bytes.last() is some(last) {
-    if last == joiner or last == escape_mark and separator is not none {
-      fail :extension_ends_with_mark(Char(last))
-    }
-  }
-
-  Alphabet { storage, escape_mark, joiner, capital_mark, separator, extension }
-}
-
-fn separator_of(storage: Storage) -> Ascii? fails Unusable {
-  separator = storage.separator else return none
-  if not characters.is_ascii(separator) { fail :separator_not_ascii }
-  Ascii(Int(separator))
-}
-
-fn extension_of(storage: Storage) -> Text fails Unusable {
-  claim if succeeds { result == storage.written_extension() }
-  claim if succeeds { result.is_empty() or is_sound_extension(storage, result) }
-  claim if storage.extension is some(extension) and not is_extension(extension) { fails }
-
-  extension = storage.extension else return ""
-  if not is_well_formed(extension) { fail :extension_malformed }
-  if extension.size >= storage.max_name_bytes { fail :extension_too_long }
-
-  written: Text = if storage.case is :uppercased { extension.upper_ascii() } else { extension }
-  for at, byte in written.bytes {
-    c = Char(byte)
-    if not allows(storage, c, is_last: at == written.size - 1) { fail :extension_forbidden(c) }
-  }
-
-  written
-}
-
-fn is_well_formed(extension: [u8]) -> Bool {
-  claim result == is_extension(extension)
-
-  after_dot = extension.strip_prefix(".") else return false
-  1 <= after_dot.size <= 8 and after_dot.all(byte => byte is 'a'..='z' | '0'..='9')
-}
-
-fn choose_mark(storage: Storage, usual: Ascii, taken: [Ascii]) -> Ascii fails Unusable {
-  require usual is '%' | '+' | '^'
-
-  claim if succeeds { is_sound_mark(storage, result) and not taken.has(result) }
-  claim if can_be_mark(storage, usual) and not taken.has(usual) { succeeds and result == usual }
-
-  if can_be_mark(storage, usual) and not taken.has(usual) { return usual }
-  for byte in spare_marks.bytes {
-    spare = in_case(storage.case, Ascii(byte))
-    if can_be_mark(storage, spare) and not taken.has(spare) { return spare }
-  }
-
-  fail :too_few_characters
-}
-
-// A mark has to be legal anywhere in a name, and no name that starts with it may be reserved.
-fn can_be_mark(storage: Storage, mark: Ascii) -> Bool {
-  allows(storage, Char(mark), is_last: true)
-    and not has_char(storage.forbidden_first, Char(mark))
-    and not storage.reserved_names.any(name => name.get(0) == mark)
-    and not storage.reserved_stems.any(stem => stem.get(0) == mark)
-}
 
 pub fn Alphabet.hex_digit(self, value: u8) -> Ascii {
   require value < 16

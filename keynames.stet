@@ -15,7 +15,7 @@ import ./storage as description
 pub type Storage = description.Storage
 pub type Case = description.Case
 pub type NonAscii = description.NonAscii
-pub type Unusable = description.Unusable
+pub type Unusable = alphabet.Unusable
 
 // The descriptions below are part of the format of the files that were named with them, so a
 // correction needs a new name.

@@ -1,14 +1,13 @@
 // The package's rules, each proved for every storage and every key. This file has no "pub module"
 // line, so the package's users can't import it.
 import unicode
-import ./alphabet { Alphabet }
+import ./alphabet { Alphabet, is_extension }
 import ./characters
 import ./keynames { Case, Codec, Storage }
 import ./layout
 import ./parts
 import ./proofs/text { char_of }
 import ./reserved { is_stem_of, with_written_forms, written_form }
-import ./storage { is_extension }
 
 part proofs/folding, proofs/rules
 

@@ -45,9 +45,6 @@ pub type NonAscii =
   // Names have to be ASCII.
   | forbidden
 
-// A folder's name needs room for one character between two marks.
-pub const min_name_limit = 3
-
 internal fn Storage.forbids_start_of(self, name: Str) -> Bool {
   claim result == @has_forbidden_start(name)
 
@@ -64,40 +61,7 @@ internal fn has_char(text: Str, c: Char) -> Bool {
   false
 }
 
-// Why no keys can be stored under a description.
-pub type Unusable =
-  | name_limit_too_small
-  | digit_forbidden(Char)
-  | too_few_characters
-  | separator_not_ascii
-  | extension_malformed
-  | extension_too_long
-  | extension_forbidden(Char)
-  | extension_ends_with_mark(Char)
-
-Unusable is Shown {
-  fn text(self) -> Text {
-    match self {
-      :name_limit_too_small => "max_name_bytes has to be at least {min_name_limit}"
-      :digit_forbidden(digit) => "escapes need the hex digit {digit}, which the storage forbids"
-      :too_few_characters => "the storage allows too few characters to spare some as marks"
-      :separator_not_ascii => "the separator has to be an ASCII character"
-      :extension_malformed =>
-        "an extension has to be a dot and 1 to 8 small ASCII letters or digits"
-      :extension_too_long => "the extension has to be shorter than max_name_bytes"
-      :extension_forbidden(c) => "the extension has the character {c} where the storage forbids it"
-      :extension_ends_with_mark(mark) => "the extension can't end with {mark}, which marks folders"
-    }
-  }
-}
-
 // The claims above are written in terms of these definitions.
-
-internal spec fn is_extension(text: [u8]) -> Bool {
-  2 <= text.size <= 9
-    and text[0] == '.'
-    and every at in 1..text.size { 'a' <= text[at] <= 'z' or '0' <= text[at] <= '9' }
-}
 
 internal spec fn Storage.written_extension(self) -> List<u8> {
   extension = @extension else return []
