@@ -245,7 +245,7 @@ And for any input:
 Where the proofs stop:
 - **Normalization is only tested.** A storage such as APFS takes `é` and `e` with a combining accent to be the same name. The proofs about sharing a file or a folder don't cover that, so under `macos`, `portable` and the default description, those rules rest partly on tests.
 - **A path has to come back byte for byte.** If a listing shows a key's file in another case or normal form, it's a stray, and its folder may be called foreign.
-- **Ignoring case means one of four ways,** in any script: lowercasing each character, uppercasing each one, or Unicode's simple or full folding. Those proofs need the package's tables of letters to agree with the unicode library's, which proved.tests checks for every character.
+- **Ignoring case means one of five ways:** ignoring it in ASCII alone, or in any script by lowercasing each character, uppercasing each one, or Unicode's simple or full folding. Those proofs need the package's tables of letters to agree with the unicode library's, which proved.tests checks for every character.
 - **The unicode library is trusted** to be right about case and normal forms.
 
 ## What's only tested

@@ -137,36 +137,9 @@ pub fn a_key_has_one_spelling(codec: Codec, path: [u8], other: [u8]) -> Bool {
   codec.decode(other) != key or path == other
 }
 
-// What a storage compares, as far as ASCII goes.
-spec fn compared(case: Case, path: [u8]) -> List<u8> {
-  if case is :sensitive { path } else { path.lower_ascii() }
-}
-
-pub fn keys_never_collide(storage: Storage, key: [u8], other_key: [u8]) -> ProofOnly<Bool> {
-  claim if succeeds { result }
-
-  codec = Codec.new(storage)
-  path = codec.encode(key)
-  other = codec.encode(other_key)
-  proof in_one_case(codec.alphabet, path)
-  proof in_one_case(codec.alphabet, other)
-  proof_only(key == other_key or compared(storage.case, path) != compared(storage.case, other))
-}
-
-pub fn no_file_is_a_folder(storage: Storage, key: [u8], other_key: [u8]) -> ProofOnly<Bool> {
-  claim if succeeds { result }
-
-  codec = Codec.new(storage)
-  file = codec.encode(key)
-  other = codec.encode(other_key)
-  proof in_one_case(codec.alphabet, file)
-  proof in_one_case(codec.alphabet, other)
-  proof never_inside(codec.alphabet, file, other)
-  proof_only(not compared(storage.case, other).starts_with(compared(storage.case, file) + "/"))
-}
-
-// The ways that storages ignore case, each as the unicode library defines it.
-pub type Folding = to_small | to_capitals | simple | full
+// The ways that storages ignore case. One only knows ASCII's letters, and the others are as the
+// unicode library defines them.
+pub type Folding = ascii_only | to_small | to_capitals | simple | full
 
 // The characters that a storage compares. Normalization is left to tests/every_character.tests.
 spec fn folded(case: Case, folding: Folding, path: [u8]) -> List<Int> {
@@ -178,6 +151,7 @@ spec fn folded(case: Case, folding: Folding, path: [u8]) -> List<Int> {
 
 fn folded_char(folding: Folding, c: Char) -> Char {
   match folding {
+    :ascii_only => c.lower_ascii()
     :to_small => unicode.lower_char(c)
     :to_capitals => unicode.upper_char(c)
     :simple | :full => unicode.fold_char(c)
@@ -185,7 +159,7 @@ fn folded_char(folding: Folding, c: Char) -> Char {
 }
 
 // The next three require `tables_agree`, which proved.tests shows to be true for each Case.
-pub fn keys_never_collide_in_any_script(
+pub fn keys_never_collide(
   storage: Storage,
   folding: Folding,
   key: [u8],
@@ -206,7 +180,7 @@ pub fn keys_never_collide_in_any_script(
   )
 }
 
-pub fn no_file_is_a_folder_in_any_script(
+pub fn no_file_is_a_folder(
   storage: Storage,
   folding: Folding,
   key: [u8],

@@ -22,7 +22,8 @@ fn can_be_written(case: Case, c: Char) -> Bool {
 }
 
 fn is_restored(case: Case, c: Char) -> Bool {
-  restored(case, unicode.lower_char(c)) == c
+  restored(case, c.lower_ascii()) == c
+    and restored(case, unicode.lower_char(c)) == c
     and restored(case, unicode.upper_char(c)) == c
     and restored(case, unicode.fold_char(c)) == c
 }

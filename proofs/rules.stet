@@ -1,38 +1,8 @@
 // The lemmas behind proved.stet.
 part of proved
 
-spec fn is_in_case(case: Case, byte: u8) -> Bool {
-  match case {
-    :sensitive => true
-    :ignored => byte is not 'A'..='Z'
-    :uppercased => byte is not 'a'..='z'
-  }
-}
-
 spec fn has_legal_names(alphabet: Alphabet, path: [u8]) -> Bool {
   every name in path.parts('/') { layout.has_legal_characters(alphabet, name) }
-}
-
-proof fn in_one_case(alphabet: Alphabet, path: [u8]) {
-  require has_legal_names(alphabet, path)
-
-  claim every byte in path { is_in_case(alphabet.storage.case, byte) }
-
-  decreases path.size
-
-  end = path.find_or_end('/')
-  name = path[..end]
-  prove every byte in name { is_in_case(alphabet.storage.case, byte) } by {
-    byte_in_case(alphabet, name, byte)
-  }
-
-  if end < path.size { in_one_case(alphabet, path[end + 1..]) }
-}
-
-proof fn byte_in_case(alphabet: Alphabet, name: [u8], byte: u8) {
-  require layout.has_legal_characters(alphabet, name), name.has(byte)
-
-  claim is_in_case(alphabet.storage.case, byte)
 }
 
 proof fn never_inside(alphabet: Alphabet, file: [u8], other: [u8]) {
