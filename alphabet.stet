@@ -39,8 +39,8 @@ pub type Alphabet {
     last != @joiner and (last != @escape_mark or @separator is none)
   }
 
-// A piece of a key, with the character that's written for it. Letters are `plain` too, unless the
-// storage ignores case.
+// One character of a key as it's written, or one byte that's escaped. Letters are `plain` too,
+// unless the storage ignores case.
 pub type Symbol = plain(Char) | small(Char) | capital(Char) | escaped(u8)
 
 pub fn Alphabet.hex_digit(self, value: u8) -> Ascii {

@@ -6,7 +6,7 @@
 //
 // A set is a rising list of the code points at which it starts and stops, in turn.
 
-// Letters, marks, numbers, punctuation and symbols, apart from invisible ones and U+FFFD.
+// Visible letters, combining characters, numbers, punctuation and symbols, apart from U+FFFD.
 pub const visible: [u32] = [
   0xa1, 0xad, 0xae, 0x34f, 0x350, 0x378, 0x37a, 0x380, 0x384, 0x38b, 0x38c, 0x38d, 0x38e, 0x3a2,
   0x3a3, 0x530, 0x531, 0x557, 0x559, 0x560, 0x561, 0x588, 0x589, 0x58b, 0x58d, 0x590, 0x591, 0x5c8,

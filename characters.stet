@@ -17,7 +17,7 @@ pub fn is_unsafe_under_nfc(c: Char) -> Bool {
 
 pub fn is_changed_by_nfd(c: Char) -> Bool { not is_ascii(c) and is_in(tables.changed_by_nfd, c) }
 
-// Normalization sorts each run of combining marks by this. It's 0 for whatever never moves.
+// Normalization sorts each run of combining characters by this. It's 0 for whatever never moves.
 pub fn combining_class(c: Char) -> u8 {
   if is_ascii(c) { 0 } else { tables.classes[edges_up_to(tables.class_edges, c)] }
 }

@@ -15,7 +15,7 @@ pub fn write(alphabet: Alphabet, key: [u8], role: Role) -> Text {
   var path = "", rest = key
   loop {
     decreases rest.size
-    invariant path_of(alphabet, key, role) == after(path, path_of(alphabet, rest, role))
+    invariant path_of(alphabet, key, role) == with_start(path, path_of(alphabet, rest, role))
 
     end = rest.find(separator) else return path + write_part(alphabet, rest, role)
     path.add(write_part(alphabet, rest[..end], :folder))
@@ -39,7 +39,7 @@ pub fn read(alphabet: Alphabet, path: [u8]) -> List<u8>? {
   loop {
     decreases rest.size
     invariant key_of(alphabet, path) is none
-      or key_of(alphabet, path) == after(key, key_of(alphabet, rest))
+      or key_of(alphabet, path) == with_start(key, key_of(alphabet, rest))
 
     end = layout.first_part_end(alphabet, rest) else return key + try read_part(alphabet, rest)
     key.extend(try read_part(alphabet, rest[..end]))

@@ -101,8 +101,8 @@ pub fn is_reserved(storage: Storage, name: Str) -> Bool {
 fn has_stem(name: Str, stem: Str) -> Bool {
   claim result == is_stem_of(stem, name)
 
-  after = name.strip_prefix(stem) else return false
-  extension = after.trim_start_chars(" ")
+  rest = name.strip_prefix(stem) else return false
+  extension = rest.trim_start_chars(" ")
   extension.is_empty() or extension[0] == '.'
 }
 

@@ -16,7 +16,8 @@ const capitals_worth_locking = 3
 type Shift = off | once | locked
 
 pub fn spell(alphabet: Alphabet, key: [u8]) -> Text {
-  claim key_of(alphabet, result) == key and key_of(alphabet, result + [alphabet.escape_mark]) == key
+  claim spelled_bytes(alphabet, result) == key
+    and spelled_bytes(alphabet, result + [alphabet.escape_mark]) == key
   claim is_spelling(alphabet, result) and ends_well(alphabet, result)
   claim not has_end_mark(alphabet, result)
 
@@ -141,7 +142,7 @@ fn add_symbol(edit spelling: Text, alphabet: Alphabet, symbol: Symbol) {
 // Undoes `spell`. It also reads some text that `spell` never writes, such as a needless escape. An
 // escape mark at the very end stands for nothing.
 pub fn read(alphabet: Alphabet, spelling: Str) -> List<u8>? {
-  claim if key_of(alphabet, spelling) is some(key) { result == key }
+  claim if spelled_bytes(alphabet, spelling) is some(key) { result == key }
 
   var reader = Reader {}
   for c in spelling.chars {
@@ -163,7 +164,7 @@ type Reader { key: List<u8> = [], expected: Expected = :character, shift: Shift 
 
 // Returns false if the character can't come next.
 fn Reader.take_in(edit self, alphabet: Alphabet, c: Char) -> Bool {
-  claim if after(alphabet, (old self).reading(), c) is some(next) {
+  claim if reading_after(alphabet, (old self).reading(), c) is some(next) {
     result and @reading() == next
   } else {
     not result
@@ -189,7 +190,7 @@ fn Reader.take_in(edit self, alphabet: Alphabet, c: Char) -> Bool {
 // The claims above are written in terms of these definitions, and those in proofs/spelling.stet.
 
 // What `read` gives.
-pub spec fn key_of(alphabet: Alphabet, spelling: [u8]) -> List<u8>? {
+pub spec fn spelled_bytes(alphabet: Alphabet, spelling: [u8]) -> List<u8>? {
   (try reading_of(alphabet, utf8_chars(spelling))).key
 }
 

@@ -1,7 +1,7 @@
 // Why a path of many parts is legal and reads back, if each part's is and does.
 part of parts
 
-spec fn after(start: [u8], rest: List<u8>?) -> List<u8>? { start + try rest }
+spec fn with_start(start: [u8], rest: List<u8>?) -> List<u8>? { start + try rest }
 
 pub spec fn joined(first: List<u8>?, between: u8, second: List<u8>?) -> List<u8>? {
   (try first) + [between] + try second
@@ -12,7 +12,7 @@ spec fn part_of(alphabet: Alphabet, path: [u8]) -> List<u8>? {
   opaque
 
   text = layout.stripped(alphabet, path)
-  if is_utf8(text) { spelling.key_of(alphabet, text) } else { none }
+  if is_utf8(text) { spelling.spelled_bytes(alphabet, text) } else { none }
 }
 
 spec fn is_part_path(alphabet: Alphabet, path: [u8], part: [u8], role: Role) -> Bool {

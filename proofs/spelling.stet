@@ -8,7 +8,7 @@ spec fn Reader.reading(self) -> Reading {
 }
 
 // The reader's state after one more character.
-spec fn after(alphabet: Alphabet, reading: Reading, c: Char) -> Reading? {
+spec fn reading_after(alphabet: Alphabet, reading: Reading, c: Char) -> Reading? {
   match reading.expected {
     :character => {
       if c == Char(alphabet.escape_mark) { return Reading { ..reading, expected: :high_digit } }
@@ -29,7 +29,7 @@ spec fn continued(alphabet: Alphabet, reading: Reading, codes: [Int]) -> Reading
   decreases codes.size
 
   if codes.size == 0 { return reading }
-  continued(alphabet, try after(alphabet, reading, char_of(codes[0])), codes[1..])
+  continued(alphabet, try reading_after(alphabet, reading, char_of(codes[0])), codes[1..])
 }
 
 spec fn reading_of(alphabet: Alphabet, codes: [Int]) -> Reading? {
@@ -89,12 +89,12 @@ spec fn suits(shift: Shift, symbol: Symbol) -> Bool {
 
 proof fn continued_by_one(alphabet: Alphabet, reading: Reading, codes: [Int], code: Int) {
   claim if continued(alphabet, reading, codes) is some(before) {
-    continued(alphabet, reading, codes + [code]) == after(alphabet, before, char_of(code))
+    continued(alphabet, reading, codes + [code]) == reading_after(alphabet, before, char_of(code))
   }
 
   decreases codes.size
 
-  if codes.size > 0 and after(alphabet, reading, char_of(codes[0])) is some(next) {
+  if codes.size > 0 and reading_after(alphabet, reading, char_of(codes[0])) is some(next) {
     continued_by_one(alphabet, next, codes[1..], code)
   }
 }
@@ -107,7 +107,7 @@ proof fn appended(alphabet: Alphabet, spelling: [u8], c: Char) {
   claim is_utf8(longer) and utf8_chars(longer) == utf8_chars(spelling) + [Int(c)]
   claim char_of(Int(c)) == c
   claim if reading_of(alphabet, utf8_chars(spelling)) is some(before) {
-    reading_of(alphabet, utf8_chars(longer)) == after(alphabet, before, c)
+    reading_of(alphabet, utf8_chars(longer)) == reading_after(alphabet, before, c)
   }
 
   utf8_push(spelling, Int(c))

@@ -45,7 +45,7 @@ print <<'END';
 // A set is a rising list of the code points at which it starts and stops, in turn.
 END
 
-print_set('Letters, marks, numbers, punctuation and symbols, apart from invisible ones and U+FFFD.',
+print_set('Visible letters, combining characters, numbers, punctuation and symbols, apart from U+FFFD.',
   'visible', @visible);
 print_set('Characters such as U+00DF (sharp s), whose cases are not a simple pair.',
   'irregular_case', grep { !is_small_form($_) && !is_capital($_) } @visible);

@@ -49,8 +49,8 @@ test "where names are decomposed, no character that's written is replaced" {
   }
 }
 
-// U+035D belongs after nearly every other mark, and U+0334 before them all.
-test "no two marks are written in an order that normalization would change" {
+// U+035D belongs after nearly every other combining character, and U+0334 before them all.
+test "no two combining characters are written in an order that normalization would change" {
   non_ascii: NonAscii = each(:normalization_ignored, :decomposed)
   codec = Codec.new(Storage { case: :sensitive, non_ascii })
   for c in written_characters(Storage { case: :sensitive, non_ascii: :exact }) {
@@ -70,8 +70,8 @@ fn kept_alone(codec: Codec) -> List<Char> {
   all_characters().filter(c => c != '.' and codec.encode("{c}") == "{c}")
 }
 
-// Whether normalization can move a character past some mark.
-fn is_mark(c: Char) -> Bool {
+// Whether normalization can move a character past another.
+fn is_combining(c: Char) -> Bool {
   ["\u{345}{c}", "{c}\u{334}"].any(pair => unicode.nfd(pair) != pair)
     and unicode.nfd("{c}") == "{c}"
 }
@@ -90,12 +90,12 @@ fn check_next(codec: Codec, non_ascii: NonAscii, before: Str, next: Char) {
   }
 }
 
-test "a mark is escaped after just those marks that it would swap with" {
+test "a combining character is escaped after just those that it would swap with" {
   non_ascii: NonAscii = each(:normalization_ignored, :decomposed)
   codec = Codec.new(Storage { case: :sensitive, non_ascii })
-  marks = kept_alone(codec).filter(is_mark)
-  for first in marks {
-    for second in marks { check_next(codec, non_ascii, "{first}", second) }
+  combining = kept_alone(codec).filter(is_combining)
+  for first in combining {
+    for second in combining { check_next(codec, non_ascii, "{first}", second) }
   }
 }
 
@@ -117,14 +117,14 @@ test "a character is escaped after just the characters that it would join" {
 }
 
 // Hangul has some 11,000 pairs that all join by one formula, so it's left to plain_format.tests.
-test "a joining character is kept just if a mark keeps it apart from its base" {
+test "a character that joins is kept just if a combining one keeps it apart from its base" {
   set_time_limit(120s)
   codec = Codec.new(Storage { case: :sensitive })
   kept = kept_alone(codec).filter(c => unicode.script(c) is not :han | :hangul)
-  marks = kept.filter(is_mark)
+  combining = kept.filter(is_combining)
   for sign in signs_that_join().filter(c => unicode.script(c) is not :hangul) {
-    for first in kept.filter(c => not is_mark(c) and unicode.nfc("{c}{sign}") != "{c}{sign}") {
-      for before in marks.map(mark => "{first}{mark}") {
+    for first in kept.filter(c => not is_combining(c) and unicode.nfc("{c}{sign}") != "{c}{sign}") {
+      for before in combining.map(between => "{first}{between}") {
         if unicode.nfc(before) == before { check_next(codec, :normalization_ignored, before, sign) }
       }
     }

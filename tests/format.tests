@@ -86,9 +86,9 @@ test "each character is spelled as it was" {
   expect fingerprint(Storage { non_ascii: :decomposed }, key) == "ed04a0be03f60d53"
 }
 
-// U+0305 is a mark that's kept here, so it shows whether the next character could swap with it.
+// U+0305 is an accent that's kept, so it shows whether the next character could swap with it.
 // Case is left sensitive, since escaping a letter for its case would hide how it's normalized.
-test "each character is spelled as it was after a combining mark" {
+test "each character is spelled as it was after a combining character" {
   set_time_limit(120s)
   key = all_characters().map(c => "\u{305}{c} ").join("")
   expect fingerprint(Storage { case: :sensitive }, key) == "d8a924f036bab74e"
@@ -96,7 +96,8 @@ test "each character is spelled as it was after a combining mark" {
     == "a6d98cb33c3b0a4f"
 }
 
-// Nearly every mark would swap with U+0334. The others are a Hangul vowel and a final consonant.
+// Nearly every combining character would swap with U+0334. The others are a Hangul vowel and a
+// final consonant.
 test "each character has the same effect on the next as it had" {
   set_time_limit(120s)
   (next, expected) = each(

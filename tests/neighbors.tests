@@ -12,14 +12,14 @@ test "the two ways to write an accent stay apart on a storage that takes them to
   expect decomposing.encode("cafe\u{301}") == "cafe\u{301}"
 }
 
-test "a combining mark is kept, unless it would be swapped with the one before" {
+test "a combining character is kept, unless it would be swapped with the one before" {
   codec = Codec.new(Storage { non_ascii: :normalization_ignored })
   for key in ["नमस्ते", "น้ำ", "한국어"] { expect codec.encode(key) == key }
   expect codec.encode("x\u{305}\u{316}") == "x\u{305}%cc%96"
   expect Codec.new(Storage { non_ascii: :exact }).encode("x\u{305}\u{316}") == "x\u{305}\u{316}"
 }
 
-test "everyday words keep their vowel signs and tone marks" {
+test "everyday words keep their vowel signs and tones" {
   expect_kept(each(portable, macos), each("বাংলা", "தமிழ்நாடு", "മലയാളം", "ผู้ใช้"))
 }
 
@@ -35,7 +35,7 @@ test "a nukta is escaped only after a letter that it would join" {
   expect_path(portable, "\u{958}", "%e0%a5%98")
 }
 
-test "a mark is escaped where it would swap with the one before" {
+test "a combining character is escaped where it would swap with the one before" {
   storage = each(portable, Storage { non_ascii: :decomposed })
   expect_kept(storage, "\u{e1c}\u{e39}\u{e49}")
   expect_path(storage, "\u{e1c}\u{e49}\u{e39}", "\u{e1c}\u{e49}%e0%b8%b9")
@@ -43,7 +43,7 @@ test "a mark is escaped where it would swap with the one before" {
   expect_path(storage, "\u{645}\u{651}\u{64e}", "\u{645}\u{651}%d9%8e")
 }
 
-test "a mark may join a letter that's further back, or that already has a mark in it" {
+test "a combining character may join a letter that's further back, or that already has one in it" {
   expect_kept(portable, "\u{628}\u{64e}\u{654}")
   expect_path(portable, "\u{627}\u{64e}\u{654}", "\u{627}\u{64e}%d9%94")
   expect_path(portable, "\u{622}\u{655}", "\u{622}%d9%95")

@@ -6,7 +6,7 @@ import keynames { Case, Codec, NonAscii, Storage }
 import unicode
 import ./samples {
   Sketch, Word, as_keys, cramped, cramped_db, neighborly_text_of, neighborly_texts, parted_text_of,
-  pieces, separators, short_keys, text_of,
+  fragments, separators, short_keys, text_of,
 }
 
 data Format { storage: Storage, escape: Char, joiner: Char, capital: Char? }
@@ -68,23 +68,23 @@ fn is_joining_accent(c: Char) -> Bool {
 
 type Kind = small | capital | other
 
-data Piece { text: Text, kind: Kind }
+data Token { text: Text, kind: Kind }
 
-fn Format.pieces_of(self, key: [u8]) -> List<Piece> {
-  var all = List<Piece>(), at = 0, since_escape = ""
+fn Format.tokens_of(self, key: [u8]) -> List<Token> {
+  var all = List<Token>(), at = 0, since_escape = ""
   while at < key.size {
     if key.decode_char(at) is some((c, size)) {
       (written, kind) = @written(c)
       together = "{since_escape}{written}"
       if @keeps(written, at + size == key.size) and normal(@storage, together) == together {
-        all.push(Piece { text: "{written}", kind })
+        all.push(Token { text: "{written}", kind })
         since_escape = together
         at += size
         continue
       }
     }
 
-    all.push(Piece { text: "{@escape}{in_case(@storage, Int(key[at]).hex(2))}", kind: :other })
+    all.push(Token { text: "{@escape}{in_case(@storage, Int(key[at]).hex(2))}", kind: :other })
     since_escape = ""
     at += 1
   }
@@ -105,12 +105,12 @@ fn Format.written(self, c: Char) -> (Char, Kind) {
 
 // Capitals are marked by the stretch, which runs from one small letter to the next.
 fn Format.spelling(self, key: [u8]) -> Text {
-  all = @pieces_of(key)
-  mark = @capital else return all.map(piece => piece.text).join("")
+  all = @tokens_of(key)
+  mark = @capital else return all.map(token => token.text).join("")
   var spelling = ""
-  for at, piece in all {
-    if piece.kind is not :capital {
-      spelling.add(piece.text)
+  for at, token in all {
+    if token.kind is not :capital {
+      spelling.add(token.text)
       continue
     }
 
@@ -121,7 +121,7 @@ fn Format.spelling(self, key: [u8]) -> Text {
     is_locked = before + 1 + after >= 3
     if not is_locked { spelling.add("{mark}") }
     if is_locked and before == 0 { spelling.add("{mark}{mark}") }
-    spelling.add(piece.text)
+    spelling.add(token.text)
     if is_locked and after == 0 and at < all.size - 1 { spelling.add("{mark}") }
   }
 
@@ -250,7 +250,7 @@ test "all short keys keep their paths, on every kind of storage" {
     max_name_bytes: each(3, 4, 5, 6, 255),
   }
 
-  check_paths(storage, short_keys(pieces, 2))
+  check_paths(storage, short_keys(fragments, 2))
 }
 
 test "all short runs of capitals keep their paths" {
@@ -282,7 +282,7 @@ test "any key that's split at a separator keeps its path" (sketch: Sketch, words
 
 test "all short keys keep their paths, with each kind of separator" {
   storage = Storage { ..cramped, separator: each(separators), max_name_bytes: each(3, 4, 255) }
-  check_paths(storage, short_keys(pieces, 2))
+  check_paths(storage, short_keys(fragments, 2))
 }
 
 test "all short parts around a dot or a reserved name keep their paths" {

@@ -128,6 +128,6 @@ test "any character can be reserved" {
 
 test "any short run of letters and accents can be reserved" {
   set_time_limit(120s)
-  parts = "EéßİıǰαᾳI=\u{301}\u{316}\u{338}\u{345}".chars.map(c => "{c}")
-  for reserved in all_texts(parts, 3) { check_reserved(reserved) }
+  choices = "EéßİıǰαᾳI=\u{301}\u{316}\u{338}\u{345}".chars.map(c => "{c}")
+  for reserved in all_texts(choices, 3) { check_reserved(reserved) }
 }

@@ -3,7 +3,7 @@ import keynames { Case, Codec, Entry, NonAscii, Storage }
 import ./judge { Drive }
 import ./samples {
   Sketch, Word, all_texts, as_keys, cramped, cramped_db, joining_characters, neighborly_text_of,
-  neighborly_texts, parted_text_of, pieces, short_keys, text_of,
+  neighborly_texts, parted_text_of, fragments, short_keys, text_of,
 }
 
 // Stores all the keys side by side, and reads each one back.
@@ -32,13 +32,13 @@ test "all the prefixes of a key can be stored together" (sketch: Sketch, word: W
 
 test "all short keys can be stored together" {
   storage = Storage { ..cramped, case: each(Case.all), max_name_bytes: each(3, 4, 6) }
-  check_keys(storage, short_keys(pieces, 3))
+  check_keys(storage, short_keys(fragments, 3))
 }
 
 test "all short runs of letters and accents can be stored together" {
   storage = Storage { case: each(Case.all), non_ascii: each(NonAscii.all) }
-  parts: List<Text> = ["e", "E", "é", "É", "=", "\u{301}", "\u{305}", "\u{316}", "\u{338}"]
-  check_keys(storage, short_keys(parts, 4))
+  choices: List<Text> = ["e", "E", "é", "É", "=", "\u{301}", "\u{305}", "\u{316}", "\u{338}"]
+  check_keys(storage, short_keys(choices, 4))
 }
 
 test "all short runs of characters that join or swap can be stored together, wherever they're cut" {
@@ -98,8 +98,8 @@ test "any separator can split any bytes" (sketch: Sketch, separator: Ascii, part
 test "all short trees can be stored together, whichever marks a storage ends up with" {
   forbidden = each("", "%", "%=_-!@,#$&;")
   storage = Storage { ..cramped, forbidden, separator: '/', max_name_bytes: each(3, 4, 6) }
-  parts: List<Text> = ["a", "Z", ".", "%", "+", "nul", "\u{305}", "/"]
-  check_keys(storage, short_keys(parts, 4))
+  choices: List<Text> = ["a", "Z", ".", "%", "+", "nul", "\u{305}", "/"]
+  check_keys(storage, short_keys(choices, 4))
 }
 
 test "keys that get an extension can be stored together" (sketch: Sketch, words: List<Word>) {
@@ -114,8 +114,8 @@ test "all short trees can be stored together, whichever marks are in their exten
     each(("", ".z"), ("%=_-!@,#$&;", ".za"), ("+=_-!@,#$&;", ".za"), ("^=_-!@,#$&;", ".z"))
 
   storage = Storage { ..cramped, forbidden, extension, separator: '/', max_name_bytes: each(4, 6) }
-  parts: List<Text> = ["a", "Z", ".", extension, "+", "nul", "\u{305}", "/"]
-  check_keys(storage, short_keys(parts, 4))
+  choices: List<Text> = ["a", "Z", ".", extension, "+", "nul", "\u{305}", "/"]
+  check_keys(storage, short_keys(choices, 4))
 }
 
 // A key's path is its prefix's folder, its last part's own path and the extension, unless that

@@ -22,8 +22,8 @@ pub fn joining_characters() -> Set<Char> {
   joining
 }
 
-// Keys and descriptions are made of these few pieces, so that they often meet.
-pub const pieces: List<Text> = [
+// Keys and descriptions are made of these few fragments, so that they often meet.
+pub const fragments: List<Text> = [
   "a",
   "A",
   "z",
@@ -59,9 +59,9 @@ pub const pieces: List<Text> = [
 
 // Each of these holds characters that join, swap or keep each other apart.
 pub const neighborhoods: List<Text> = [
-  // Alef with and without a madda, and marks of the classes 30, 220 and 230 that join it or don't.
+  // Alef with and without a madda, and signs of the classes 30, 220 and 230 that join it or don't.
   "\u{627}\u{622}\u{64e}\u{655}\u{656}\u{653}\u{610}/",
-  // Sinhala vowel signs that join in two steps, and marks of the classes 1 and 9.
+  // Sinhala vowel signs that join in two steps, and signs of the classes 1 and 9.
   "\u{dd9}\u{dcf}\u{dca}\u{ddc}\u{dda}\u{334}\u{94d}",
   // Hangul syllables and their parts.
   "\u{1100}\u{1161}\u{11a8}\u{ac00}\u{ac01}\u{302e}",
@@ -76,7 +76,9 @@ pub fn neighborly_texts(count: Int) -> List<Text> {
 
 pub type Word = List<u8> where it.size <= 60
 
-pub fn text_of(word: Word) -> Text { word.map(pick => pieces[Int(pick) % pieces.size]).join("") }
+pub fn text_of(word: Word) -> Text {
+  word.map(pick => fragments[Int(pick) % fragments.size]).join("")
+}
 
 // Its first pick chooses a neighborhood, and the others choose from that.
 pub fn neighborly_text_of(word: Word) -> Text {
@@ -116,7 +118,7 @@ pub fn Sketch.storage(self) -> Storage {
   }
 }
 
-// These are all among the pieces. Most have another job too, as a mark, a letter or a digit.
+// These are all among the fragments. Most have another job too, as a mark, a letter or a digit.
 pub const separators: List<Char> = ['/', ':', '.', ' ', '%', '+', '^', '=', 'a', 'A', '1', '\0']
 
 pub fn Sketch.separated(self) -> Storage {
@@ -143,17 +145,17 @@ pub fn Sketch.extended(self) -> Storage {
   }
 }
 
-// Like `text_of`, with the storage's separator in place of about one piece in four.
+// Like `text_of`, with the storage's separator in place of about one fragment in four.
 pub fn parted_text_of(storage: Storage, word: Word) -> Text {
   separator = storage.separator else return text_of(word)
   word.map(pick => if pick % 4 == 0 { "{separator}" } else { text_of([pick]) }).join("")
 }
 
-// Every text of up to `count` parts.
-pub fn all_texts(parts: [Text], count: Int) -> List<Text> {
+// Every text of up to `count` items, each of which is one of the choices.
+pub fn all_texts(choices: [Text], count: Int) -> List<Text> {
   var texts: List<Text> = [""]
   for _ in 0..count {
-    texts = [""] + texts.flat_map(text => parts.map(part => text + part))
+    texts = [""] + texts.flat_map(text => choices.map(choice => text + choice))
   }
 
   texts
@@ -161,7 +163,9 @@ pub fn all_texts(parts: [Text], count: Int) -> List<Text> {
 
 pub fn as_keys(texts: [Text]) -> List<List<u8>> { texts.map(text => copy text.bytes) }
 
-pub fn short_keys(parts: [Text], count: Int) -> List<List<u8>> { as_keys(all_texts(parts, count)) }
+pub fn short_keys(choices: [Text], count: Int) -> List<List<u8>> {
+  as_keys(all_texts(choices, count))
+}
 
 // With these forbidden, z is the next spare mark.
 pub const punctuation = "=_-!@,#$&;"

@@ -3,8 +3,8 @@ import keynames { Codec, NonAscii, Storage }
 import ./helpers { expect_folder, expect_path }
 import ./samples { json_tree, tree }
 
-// Looking back over the marks for each new one would take far longer than the time limit.
-test "a letter with a million marks is spelled in good time, and the last can still join it" {
+// Looking back over all of them for each new one would take far longer than the time limit.
+test "a million combining characters are spelled in good time, and the last can still join" {
   set_time_limit(120s)
   start = "\u{627}" + "\u{64e}".repeat(1_000_000)
   (non_ascii, last) = each((NonAscii.normalization_ignored, "%d9%94"), (:decomposed, "\u{654}"))
