@@ -21,7 +21,7 @@ Each holds with any separator and any extension, and with none.
 
 ## Other rules that a user would notice
 - Control and format characters, those that Unicode calls default-ignorable, spaces other than U+0020, U+FFFD, private-use characters and any added after Unicode 9 are always escaped. A symbol that only looks blank, such as U+2800, is kept.
-- A character that serves as a mark is escaped. Those are usually `%`, `+` and, unless case is sensitive, `^`.
+- A character that serves as a mark is escaped.
 - A forbidden character is escaped, and so is one in `forbidden_last` that ends a key or a part.
 - A letter is judged in the case that it's written in. So where case is ignored and `z` is forbidden or a mark, `Z` is escaped too.
 - Where case is ignored, a character whose cases aren't a simple pair, such as ß, ς, ı, İ or the iota subscript U+0345, is escaped.
@@ -32,9 +32,7 @@ Each holds with any separator and any extension, and with none.
 - A usual mark is replaced if the storage forbids it in any position, or reserves a name that starts with it. The first usable one of `=_-!@,#$&;zqjxkvwy` takes its place.
 - The separator is matched exactly, so with `x` the key `aXb` has one part. It's never written for itself, so the storage may forbid it, and it may be a mark, a dot or a control character without changing which marks are used.
 - `folder_kind` calls the empty path foreign, and one with a slash at either end too, so don't ask it about the top itself.
-- A piece is judged only by its ending and its place, so a foreign folder named `c++` is a piece. The files in it are still strays.
-- A file keeps a `+` that it only needed without the extension, so under `portable` with `.json`, `thumbs.db` is `+thumbs.db.json`.
-- An extension is never escaped or split, and doesn't change which marks are used. It may have the separator in it, or a letter that serves as a mark. An empty one is refused, and isn't taken for none.
-- A description is refused if its limit is under 3 bytes, if its separator isn't ASCII, if it forbids a hex digit inside or at the end of a name, or if it leaves too few characters for marks.
+- A piece is judged only by its ending and its place, so someone else's folder named `c++` is a piece. The files in it are still strays.
+- An extension is never escaped or split, and doesn't change which marks are used. It may have the separator in it, or a letter that serves as a mark.
 - `windows` and `portable` escape `~`, which could spell another file's short alias. They keep keys off `desktop.ini`, `thumbs.db` and names that start with `$`, but not off `pagefile.sys` or `System Volume Information`, which are only at the top of a drive.
 - When README.md's sync tool deletes a prefix, it keeps and reports a link or a pipe, even one with a key's name. A folder in the prefix that was already empty is removed, unless it's foreign.

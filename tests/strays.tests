@@ -104,7 +104,8 @@ test "a recased or decomposed path is a stray, never another key" (parts: List<T
 }
 
 test "README.md warns against deleting strays where it first explains them" {
-  (introduction, _) = readme.cut_text("\n## ")
-  expect introduction.contains("may be a key's file under another spelling")
-  expect introduction.contains("Report strays or set them aside")
+  section = readme.split_text("\n#").first_where(text => text.contains("stray")) else ""
+  expect section.contains("A *stray* is a file")
+  expect section.contains("may be a key's file under another spelling")
+  expect section.contains("Report strays or set them aside")
 }
