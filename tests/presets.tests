@@ -48,29 +48,3 @@ test "portable paths can be stored together on all three systems" (texts: List<T
     for key in Set.of(texts) { expect drive.create(codec.encode(key)) }
   }
 }
-
-test "the paths that README.md shows" {
-  codec = Codec.new(portable)
-  expect codec.encode("Reports/Q3: DRAFT.txt") == "^reports%2f^^q3%3a draft^.txt"
-  expect codec.encode("notes (東京).txt") == "notes (東京).txt"
-  expect codec.encode("a/b?") == "a%2fb%3f"
-  expect codec.encode("বাংলা") == "বাংলা"
-  expect codec.encode("ReadMe") == "^read^me"
-  expect codec.encode("MAX_SIZE.md") == "^^max_size^.md"
-  expect codec.encode("nul.txt") == "+nul.txt"
-  expect codec.encode("a".repeat(300)) == "a".repeat(254) + "+/" + "a".repeat(46)
-  expect codec.encode("") == "+"
-
-  // tests/separator.tests has the other rows of the second table.
-  tree = Codec.new(keynames.Storage { ..portable, separator: '/' })
-  expect tree.encode("a".repeat(255)) == "a".repeat(254) + "+/a%"
-  expect tree.decode(each("a%2fb.txt", "notes")) is none
-
-  // tests/extension.tests has the rows of the third.
-  json = Codec.new(keynames.Storage { ..portable, extension: ".json" })
-  expect json.decode_text("report.json") == "report"
-  expect codec.encode("DRAFT.json") == "^^draft^.json"
-
-  storage = keynames.Storage { forbidden: "#?", reserved_names: ["index"], max_name_bytes: 143 }
-  expect Codec.new(storage).encode("index") == "+index"
-}

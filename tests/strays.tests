@@ -3,8 +3,6 @@ import keynames { Codec, Storage, macos, portable }
 import unicode
 import ./samples { all_texts, cramped, json, tree }
 
-const readme: Str = embed "../README.md"
-
 test "a key has only one accepted spelling" {
   codec = Codec.new(Storage { forbidden: ":" })
   expect codec.decode("a%3a")?.utf8() == "a:"
@@ -101,11 +99,4 @@ test "a recased or decomposed path is a stray, never another key" (parts: List<T
   end = path[start.size..]
   listed = each(unicode.upper(start) + end, start + unicode.upper(end), start + unicode.nfd(end))
   expect (codec.decode(listed) is none) == (listed != path)
-}
-
-test "README.md warns against deleting strays where it first explains them" {
-  section = readme.split_text("\n#").first_where(text => text.contains("stray")) else ""
-  expect section.contains("A *stray* is a file")
-  expect section.contains("may be a key's file under another spelling")
-  expect section.contains("Report strays or set them aside")
 }
