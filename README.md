@@ -336,6 +336,7 @@ The proofs have these limits:
 - The other refusals happen as the table above says, and each refusal gives its reason.
 - The format stays the same from one version to the next. tests/format.tests pins the ready-made descriptions, the defaults, the spare marks and every character's spelling. tests/plain_format.tests compares paths with a second, plain version of the format.
 - A key of one letter and a million combining characters is encoded and decoded in good time, and so is one of a million separators. A folder that's a million deep is found and recognized in good time too.
+- Each program on this page prints what's shown below it. test/readme.sh runs them as a new user would.
 - A program can be released with its codec in a constant. test/release.sh tries the ready-made descriptions, the default one and some that use every field.
 - The sync tool above deletes just its keys' files and their empty folders. test/sync.sh runs it on real files, with keys, strays and links in each kind of folder.
 - The four ready-made descriptions suit their systems. tests/systems.tests judges their paths by each system's rules, written out separately. Those rules weren't checked on macOS or Windows: paths have only been tried on a real Linux file system.
