@@ -28,7 +28,6 @@ pub fn spell(alphabet: Alphabet, key: [u8]) -> Text {
     invariant reads_to(alphabet, spelling, bytes_of_all(alphabet, symbols[..at]), shift)
     invariant shift is :off or shift is :locked and alphabet.capital_mark is not none
     invariant at < symbols.size or ends_well(alphabet, spelling)
-    invariant not has_end_mark(alphabet, spelling)
 
     spec done = bytes_of_all(alphabet, symbols[..at])
     wanted = shift_for(symbol, shift, ahead[at])
