@@ -11,11 +11,15 @@ fn text_in(cell: Str) -> Text {
   spans = cell.split('`').list()
   var text = ""
   for at in 1..spans.size by 2 {
-    count = if spans[at - 1].words().list() is [.., number, "times"] { number.to_int() } else { 1 }
-    text.add(spans[at].repeat(count else panic("{cell} needs a number before times")))
+    text.add(spans[at].repeat(count_in(spans[at - 1]) else panic("{cell} has a bad count")))
   }
 
   text
+}
+
+fn count_in(words: Str) -> u16? {
+  [.., number, "times"] = words.words().list() else return 1
+  u16.of(try number.to_int())
 }
 
 // Checks each row of the table of keys and paths under a heading.
